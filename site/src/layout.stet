@@ -3,6 +3,7 @@ import avatar { Avatar }
 import icons { Icon }
 import router
 import widgets/menus
+import widgets/toasts
 import ../../src/account
 import ./sign_in { SignInAgain }
 
@@ -23,8 +24,7 @@ pub view Plain(children: view()) in Layout { <main class="flow narrow">children(
 
 // Goes around the screens that need an account.
 pub view Shell(children: view()) in Layout {
-  live name = await Server.account.my_name()
-  live is_staff = await Server.account.is_staff()
+  live me = await Server.account.me()
 
   // Shows what the rest of the team does meanwhile.
   task live { await Server.follow_changes() }
@@ -33,14 +33,15 @@ pub view Shell(children: view()) in Layout {
     <header>
       <a class="brand" href="/"><Icon name={icons.blend}/>"What the Failures Share"</a>
       <nav>
-        if @is_staff {
+        if @me.is_lead {
           <NavLink section="people" href="/people"><Icon name={icons.users}/>"People"</NavLink>
         }
       </nav>
-      <div class="row"><AccountMenu name={@name}/></div>
+      <div class="row"><AccountMenu name={@me.name}/></div>
     </header>
     children()
   </div>
+  <toasts.ToastList/>
 }
 
 // `section` is the first segment of the addresses at which the link is the current one.
