@@ -38,7 +38,9 @@ fn set_up_users(name: Str) -> Customer {
   Customer {
     people: [user],
     staff: [lead],  // They may see every user's data.
-    staff_only: ["/_calls/people/*"],
+    staff_only: [
+      "/_calls/people/*", "/_calls/lists/add", "/_calls/lists/rename", "/_calls/lists/set_retired",
+    ],
     refused: [(signed_out, "/_calls/account/me"), (disabled_lead(name), only_for_the_team)],
   }
 }

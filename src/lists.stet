@@ -1,7 +1,12 @@
 // The lists of complaints, of traits, and of each trait's values.
-import server/backend { User }
-import ../share/catalog { Catalog, Choice, Trait }
-import ./state { ListId, State }
+import calls { Edit, Seen }
+import unicode
+import server/backend { Staff, User }
+import ../share/catalog { Catalog, Choice, EntryName, Trait }
+import ./access
+import ./state { Entry, State }
+
+pub type ListId = state.ListId
 
 export query all(_user: User, db: State) -> Catalog { catalog_of(db) }
 
@@ -17,8 +22,59 @@ pub fn catalog_of(db: State) -> Catalog {
 }
 
 fn choices(db: State, list: ListId) -> List<Choice> {
-  db.entries.all_with_key(it => it.list, list.index_key()).map(row => {
-    entry = row.value()
-    Choice { id: row.key(), name: entry.name, is_retired: entry.is_retired }
-  })
+  db.entries.all_with_key(it => it.list, list.index_key()).map(row => shown(row.key(), row.value()))
+}
+
+fn shown(id: Int, entry: Entry) -> Choice {
+  Choice { id, name: entry.name, is_retired: entry.is_retired }
+}
+
+export mutation add(_lead: Staff, edit db: State, list: ListId, name: EntryName) -> Int {
+  if list is :values_of(trait_id) and db.entries.get(trait_id)?.list != :traits {
+    fail calls.not_found("That trait isn't listed.")
+  }
+
+  add_entry(edit db, list, name)
+}
+
+pub fn add_entry(edit db: State, list: ListId, name: Str) -> Int {
+  id = db.entries.size() + 1  // No entry is ever erased, so this is free.
+  db.entries.insert(id, Entry { list, name: free_name(db, list, id, name) })
+  id
+}
+
+export mutation rename(lead: Staff, edit db: State, id: Int, name: Edit<EntryName>) -> EntryName {
+  var entry = access.entry_to_change(db, lead, id)
+  entry.name = free_name(db, entry.list, id, name.over(entry.name))
+  db.entries.put(id, entry)
+  entry.name
+}
+
+export mutation set_retired(lead: Staff, edit db: State, seen: Seen<Choice>, is_retired: Bool) {
+  id = seen.value.id
+  entry = access.entry_to_change(db, lead, id)
+  seen.check_unchanged(shown(id, entry))
+  db.entries.put(id, Entry { ..entry, is_retired })
+}
+
+// Returns the name as it's to be saved, unless the entry `id` can't have it.
+fn free_name(db: State, list: ListId, id: Int, typed: Str) -> EntryName {
+  name = EntryName.of(Text(unicode.trim(typed))) else fail calls.invalid("Enter a name.")
+  key = unicode.name_key(name)
+
+  // Such a value would be compared like any other, and so bring back the calls that are left out.
+  if list is :values_of(_) and key == "unknown" {
+    fail calls.invalid("Every trait can already be left unknown.")
+  }
+
+  if db.entries.find(it => it.name, (list.index_key(), key)) is some((other_id, other))
+      and other_id != id {
+    if other.is_retired {
+      fail calls.invalid("“{other.name}” is retired. You can restore it.")
+    }
+
+    fail calls.invalid("“{other.name}” is already on this list.")
+  }
+
+  name
 }

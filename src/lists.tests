@@ -1,11 +1,96 @@
-import test_tabs
-import server/scenarios { anonymous }
-import ./account { joined }
+import test_tabs { BrowserTab, css }
+import server/scenarios { TestClient, anonymous }
+import ./account { joined, signed_in }
 import ./main { play }
+import ./people { invited }
 
-test "a new server has empty lists, which a visitor can't read" with scenarios, test_tabs {
+pub fn entry_named(user: TestClient, name: Str) -> Choice {
+  listed = user.send(Server.lists.all())
+  traits = listed.traits.map(it => Choice { id: it.id, name: it.name, is_retired: it.is_retired })
+  entries = listed.complaints + traits + listed.traits.flat_map(it => it.values)
+  entries.first_where(it => it.name == name) else panic("{name} isn't listed")
+}
+
+pub fn retire(lead: TestClient, name: Str) {
+  lead.send(Server.lists.set_retired(Seen.of(entry_named(lead, name)), true))
+}
+
+fn add_by_form(tab: BrowserTab, label: Str, name: Str) {
+  tab.type(label, name)
+  tab.click("Add: {label}")
+}
+
+test "a lead adds, renames, retires and restores entries" with scenarios, test_tabs {
   play(() => {
-    expect joined("ann").open_tab("/").is_visible("No complaints are listed yet.")
+    lead = signed_in("lead")
+    tab = lead.open_tab("/lists")
+    add_by_form(tab, "New complaint", " Restarts ")
+    add_by_form(tab, "New trait", "Wiring")
+    add_by_form(tab, "New value of Wiring", "C wire")
+    tab.click("Manage C wire")
+    tab.click("Rename")
+    tab.type("New name", "C Wire")
+    tab.click("Save")
+    expect tab.texts(css(".entry")) == ["Restarts", "C Wire"]
+
+    tab.click("Manage Wiring")
+    tab.click("Retire")
+    tab.click("Retire it")
+    expect entry_named(lead, "Wiring").is_retired and tab.is_visible("Retired")
+    tab.click("Manage Wiring")
+    tab.click("Restore")
+    expect not entry_named(lead, "Wiring").is_retired
+  })
+}
+
+test "a name is refused if its list has it, or if it's a value called Unknown"
+    with scenarios, test_tabs {
+  play(() => {
+    lead = signed_in("lead")
+    tab = lead.open_tab("/lists")
+    add_by_form(tab, "New trait", "Wiring")
+    add_by_form(tab, "New complaint", "Wiring")
+    add_by_form(tab, "New trait", "WIRING ")
+    expect tab.is_visible("“Wiring” is already on this list.")
+    add_by_form(tab, "New value of Wiring", "Unknown")
+    expect tab.is_visible("Every trait can already be left unknown.")
+    expect tab.texts(css("h3")) == ["Wiring"] and tab.texts(css(".entry")) == ["Wiring"]
+
+    retire(lead, "Wiring")
+    add_by_form(tab, "New complaint", "wiring")
+    expect tab.is_visible("“Wiring” is retired. You can restore it.")
+  })
+}
+
+test "an agent can only read the lists, and a visitor can't do that" with scenarios, test_tabs {
+  play(() => {
+    (id, ann) = (signed_in("lead").send(Server.lists.add(:traits, "Wiring")), joined("ann"))
+    expect retire(ann, "Wiring") fails e and e.kind is :forbidden
+    expect ann.send(Server.lists.add(:traits, "Model")) fails e and e.kind is :forbidden
+    expect ann.send(Server.lists.rename(id, Edit.of("Wiring", "Wires"))) fails e
+      and e.kind is :forbidden
+    expect ann.open_tab("/lists").is_visible("Only a lead can change the lists.")
     expect anonymous().send(Server.lists.all()) fails e and e.kind is :signed_out
+  })
+}
+
+test "only a trait has values" with scenarios {
+  play(() => {
+    lead = signed_in("lead")
+    complaint = lead.send(Server.lists.add(:complaints, "Restarts"))
+    for id in [complaint, 99] {
+      expect lead.send(Server.lists.add(:values_of(id), "Gas")) fails e and e.kind is :not_found
+    }
+  })
+}
+
+test "a trait isn't retired if another lead has renamed it since it was seen" with scenarios {
+  play(() => {
+    (lead, (other, _)) = (signed_in("lead"), invited("lee", :lead))
+    id = lead.send(Server.lists.add(:traits, "Wiring"))
+    seen = Seen.of(entry_named(lead, "Wiring"))
+    _ = other.send(Server.lists.rename(id, Edit.of("Wiring", "Power")))
+    expect lead.send(Server.lists.set_retired(seen, true)) fails e
+      and e.message.contains("changed since you saw it")
   })
 }

@@ -4,14 +4,12 @@ import unicode
 import server/members
 import server/saved_state
 import server/store
+import ../share/catalog { EntryName }
 import ./roles { Role }
 
 // A form shows the message that follows each `where`.
 pub type UserName = Text
   where not it.is_blank() and it.char_count() <= 100, "Enter a name of up to 100 characters."
-
-pub type EntryName = Text
-  where not it.is_blank() and it.char_count() <= 60, "Enter a name of up to 60 characters."
 
 pub type ListId = complaints | traits | values_of(trait_id: Int)
 
@@ -69,6 +67,13 @@ pub State is saved_state.Stored {
 
     only_own_name = names.all_changes(before.names, (member_id, _, _) => member_id == tx.user_id)
     tx.guard_rule("only a lead can set someone else's name", only_own_name or is_lead)
+
+    are_lists_unchanged = entries.all_changes(before.entries, (_, _, _) => false)
+    kept_lists = tx.keeps_rule(
+      "only a lead can add, rename or retire an entry",
+      is_lead or are_lists_unchanged,
+    )
+    proved require kept_lists
 
     stays_listed = entries.all_changes(before.entries, (_, old_entry, new_entry) => {
       old_entry is none or new_entry?.list == old_entry?.list

@@ -31,3 +31,10 @@ test "an entry is never erased, or moved to another list" {
     name: "Restarts",
   }))
 }
+
+test "only a lead can add, rename or retire an entry" {
+  id = each(1, 2)
+  entry = Entry { list: :complaints, name: "Reboots", is_retired: each(false, true) }
+  expect is_allowed("lee", Role.lead.rank(), db => db.entries.put(id, entry))
+  expect not is_allowed("ann", db => db.entries.put(id, entry))
+}

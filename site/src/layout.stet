@@ -2,6 +2,7 @@
 import avatar { Avatar }
 import icons { Icon }
 import router
+import widgets/dialog
 import widgets/menus
 import widgets/toasts
 import ../../src/account
@@ -34,6 +35,7 @@ pub view Shell(children: view()) in Layout {
       <a class="brand" href="/"><Icon name={icons.blend}/>"What the Failures Share"</a>
       <nav>
         if @me.is_lead {
+          <NavLink section="lists" href="/lists"><Icon name={icons.tags}/>"Lists"</NavLink>
           <NavLink section="people" href="/people"><Icon name={icons.users}/>"People"</NavLink>
         }
       </nav>
@@ -41,6 +43,7 @@ pub view Shell(children: view()) in Layout {
     </header>
     children()
   </div>
+  <dialog.ConfirmDialog/>
   <toasts.ToastList/>
 }
 
