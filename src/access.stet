@@ -1,10 +1,40 @@
 // Who may see and do what. Queries and mutations get their rows from these functions, and don't
 // test the user themselves.
 import calls
-import server/backend { Staff }
-import ./state { Entry, State }
+import server/backend { Staff, User }
+import server/private_rows
+import ./roles
+import ./state { Call, Entry, NoteText, State }
 
 // Only a lead is given a `Staff`, so nobody else can get an entry to change.
 pub fn entry_to_change(db: State, _lead: Staff, id: Int) -> Entry {
   db.entries.get(id) else fail calls.not_found("That isn't on any list.")
+}
+
+// The whole team may see every call.
+pub fn call(db: State, _user: User, number: Int) -> Call {
+  db.calls.get(number) else fail calls.not_found("There's no such call. It may have been deleted.")
+}
+
+pub fn may_edit(user: User, saved: Call) -> Bool { saved.agent_id == user.id }
+
+pub fn own_call(db: State, user: User, number: Int) -> Call {
+  saved = call(db, user, number)
+  if not may_edit(user, saved) {
+    fail calls.forbidden("Only the person who logged a call can change it.")
+  }
+
+  saved
+}
+
+// A note that the user may not read is none, just as if the call had no note.
+pub fn note(db: State, user: User, number: Int) -> NoteText? {
+  claim if result is not none {
+    roles.is_lead(user.role) or db.notes.row(number)?.owner == user.id
+  }
+
+  stored = try db.notes.get(number)
+  reader = private_rows.read_as(if roles.is_lead(user.role) { stored.owner } else { user.id })
+  text = try stored.read(reader)
+  text
 }

@@ -1,17 +1,22 @@
+import calls { Edit }
 import server/access_test { Customer }
 import server/scenarios { TestClient, anonymous }
 import server/two_worlds
 import ./account { joined, signed_in }
+import ./call_log
+import ./desk { add_lists, details }
 import ./main { play }
 import ./people { invited }
+import ./lists { entry_named }
 
 // This fails if an agent can see or change what's another's, or use what's only for a lead. It
 // finds each export by itself. What the team is meant to share is listed here.
 test "each route keeps users apart" with scenarios {
   set_time_limit(5m)
-  access_test.run(play, set_up_users, [
+  access_test.run(play_with_lists, set_up_users, [
     :shared("/_calls/reset/*"),
     :shared("/_calls/lists/all"),
+    :shared("/_calls/call_log/one"),
   ])
 }
 
@@ -30,18 +35,44 @@ test "only a lead can tell what an agent's email address is" with scenarios {
   })
 }
 
+test "an agent can't tell what's in another's note, or whether there is one" with scenarios {
+  set_time_limit(5m)
+  two_worlds.run(play, worlds => {
+    (_, ann, bo) = (add_lists(), joined("ann"), joined("bo"))
+    _ = worlds.secretly_either(
+      owner: ann,
+      outsiders: [bo, anonymous()],
+      () => ann.post_call(Server.call_log.add(details(ann, "Restarts", [], note: "Okafor"))),
+      () => ann.post_call(Server.call_log.add(details(ann, "Restarts", []))),
+    )
+  })
+}
+
+fn play_with_lists(scene: fn()) {
+  play(() => {
+    _ = add_lists()
+    scene()
+  })
+}
+
 // This is called for each of two users, on one server. If the test can't make an export work, it
 // prints a line to add here, and a release waits for that.
 fn set_up_users(name: Str) -> Customer {
   (user, signed_out, lead) = (joined(name), joined("old-{name}"), signed_in("lead"))
   expect signed_out.post("/_calls/sign_out", "").status() == 204
+  leaver = disabled_lead(name)
+  logged = details(user, "Restarts", ["4.2", "C wire"], note: "A note by {name}")
+  corrected = details(user, "No heat", ["4.1", "C wire"], note: "A new note by {name}")
+  number = user.send(Server.call_log.add(logged))
+  _ = user.send(Server.call_log.update(number, Edit.of(logged, corrected)))
+  _ = lead.send(Server.lists.add(:values_of(entry_named(lead, "Version").id), "5.{number}"))
   Customer {
     people: [user],
     staff: [lead],  // They may see every user's data.
     staff_only: [
       "/_calls/people/*", "/_calls/lists/add", "/_calls/lists/rename", "/_calls/lists/set_retired",
     ],
-    refused: [(signed_out, "/_calls/account/me"), (disabled_lead(name), only_for_the_team)],
+    refused: [(signed_out, "/_calls/account/me"), (leaver, only_for_the_team)],
   }
 }
 

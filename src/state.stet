@@ -1,11 +1,13 @@
-// What the server saves, and the rules that it follows. Rows are held in memory, and each change is
-// synced to a log on disk before the reply is sent.
+// What the server saves. Rows are held in memory, and each change is synced to a log on disk before
+// the reply is sent.
 import unicode
 import server/members
+import server/private_rows { Private }
 import server/saved_state
 import server/store
 import ../share/catalog { EntryName }
 import ./roles { Role }
+import ./rules
 
 // A form shows the message that follows each `where`.
 pub type UserName = Text
@@ -34,13 +36,35 @@ pub EntryIndexes is store.Indexes<Int, Entry> {
   }
 }
 
+// The id of each trait that's known, and the id of its value.
+pub type Setup = Map<Int, Int>
+
+pub data Call { agent_id: Text, logged_at: Moment, complaint_id: Int, setup: Setup }
+
+pub type NoteText = Text where it.char_count() <= 1_000, "Keep the note to 1,000 characters."
+
 pub type State {
   // By user id. Show these to others, and not email addresses.
   pub names: store.Table<Text, UserName> = store.Table(),
   pub entries: store.Table<Int, Entry, store.InMemory, EntryIndexes> = store.Table(),
+  pub calls: store.Table<Int, Call> = store.Table(),               // by number
+  pub notes: store.Table<Int, Private<NoteText>> = store.Table(),  // by their call's number
+  last_call_number: Int = 0,
 }
 
 pub State is store.Tables
+
+// People quote a call's number, so a deleted one's is never used again.
+pub fn State.add_call(edit self, call: Call) -> Int {
+  @last_call_number += 1
+  @calls.insert(@last_call_number, call)
+  @last_call_number
+}
+
+// Whether the entry is on that list, and hasn't been retired.
+pub fn State.offers(self, list: ListId, id: Int) -> Bool {
+  @entries.get(id) is some(entry) and entry.list == list and not entry.is_retired
+}
 
 pub const database = saved_state.Database<State>.new()
 
@@ -59,27 +83,53 @@ pub State is saved_state.Stored {
   staff_role = Role.lead.rank()  // The lowest rank for an export that takes `Staff`.
 
   // This runs after every change, whichever mutation, job or sign-up made it. If a rule is broken,
-  // nothing is saved. state.tests breaks each one on purpose.
+  // nothing is saved. A rule with a `proved require` is also proved of every mutation.
   fn rules(before: State, after: State, edit tx: saved_state.Tx) {
-    // A new table won't compile until it's listed here. Give it a rule, or write `name: _`.
-    State { names, entries } = after
-    is_lead = roles.is_lead(tx.role)
+    // A new table won't compile until it's listed here.
+    State { names: _, entries: _, calls: _, notes: _, last_call_number: _ } = after
+    (user_id, is_lead) = (copy tx.user_id, roles.is_lead(tx.role))
 
-    only_own_name = names.all_changes(before.names, (member_id, _, _) => member_id == tx.user_id)
-    tx.guard_rule("only a lead can set someone else's name", only_own_name or is_lead)
-
-    are_lists_unchanged = entries.all_changes(before.entries, (_, _, _) => false)
     kept_lists = tx.keeps_rule(
       "only a lead can add, rename or retire an entry",
-      is_lead or are_lists_unchanged,
+      is_lead or rules.leaves_lists_alone(before, after),
     )
     proved require kept_lists
 
-    stays_listed = entries.all_changes(before.entries, (_, old_entry, new_entry) => {
-      old_entry is none or new_entry?.list == old_entry?.list
-    })
-
-    kept_entries = tx.keeps_rule("an entry is never erased, or moved to another list", stays_listed)
+    kept_entries = tx.keeps_rule(
+      "an entry is never erased, or moved to another list",
+      rules.keeps_entries_listed(before, after),
+    )
     proved require kept_entries
+
+    kept_calls = tx.keeps_rule(
+      "people log, edit and delete only their own calls",
+      rules.changes_only_own_calls(before, after, user_id),
+    )
+    proved require kept_calls
+
+    kept_times =
+      tx.keeps_rule("a call keeps the time when it was logged", rules.keeps_times(before, after))
+    proved require kept_times
+
+    kept_notes = tx.keeps_rule(
+      "only a call's author can change its note",
+      rules.changes_only_own_notes(before, after, user_id),
+    )
+    proved require kept_notes
+
+    kept_together = tx.keeps_rule(
+      "a note is deleted with its call",
+      rules.deletes_notes_with_calls(before, after),
+    )
+    proved require kept_together
+
+    tx.guard_rule(
+      "what's newly put on a call is on its list, and isn't retired",
+      rules.uses_only_offered_entries(before, after),
+    )
+    tx.guard_rule(
+      "only a lead can set someone else's name",
+      is_lead or rules.changes_only_own_name(before, after, user_id),
+    )
   }
 }

@@ -1,15 +1,27 @@
 // These tests break each rule in `State.rules` on purpose. The mutations never do, so nothing else
-// would notice if a rule were weakened or removed. The same works for a rule that you add.
+// would notice if a rule were weakened or removed.
 
-// Returns whether the rules let `user_id` make this edit, starting from a State that has one
-// complaint.
+// Returns whether the rules let `user_id` make this edit, starting from a State in which Ann has
+// logged call 1, with a note. The entries from 20 up are retired, or belong to a retired trait.
 fn is_allowed(user_id: Str, role: Int = 0, make_edit: fn(edit State)) -> Bool {
   var before = State {}
   before.entries.insert(1, Entry { list: :complaints, name: "Restarts" })
+  before.entries.insert(10, Entry { list: :traits, name: "Wiring" })
+  before.entries.insert(11, Entry { list: :values_of(10), name: "C wire" })
+  before.entries.insert(20, Entry { list: :complaints, name: "Hums", is_retired: true })
+  before.entries.insert(21, Entry { list: :values_of(10), name: "Battery", is_retired: true })
+  before.entries.insert(22, Entry { list: :traits, name: "Color", is_retired: true })
+  before.entries.insert(23, Entry { list: :values_of(22), name: "White" })
+  before.calls.insert(1, call_by("ann"))
+  before.notes.insert(1, Private("ann", "Ring back"))
   var after = copy before, tx = saved_state.fake_tx(user_id, Moment.epoch(), role)
   make_edit(edit after)
   saved_state.run_rules(before, after, edit tx)
   tx.broken_rule is none  // It's an Error, whose text() is the rule's message, or else its name.
+}
+
+fn call_by(agent_id: Text) -> Call {
+  Call { agent_id, logged_at: Moment.epoch(), complaint_id: 1, setup: Setup() }
 }
 
 test "only a lead can set someone else's name" {
@@ -37,4 +49,54 @@ test "only a lead can add, rename or retire an entry" {
   entry = Entry { list: :complaints, name: "Reboots", is_retired: each(false, true) }
   expect is_allowed("lee", Role.lead.rank(), db => db.entries.put(id, entry))
   expect not is_allowed("ann", db => db.entries.put(id, entry))
+}
+
+test "people log, edit and delete only their own calls, even if they're leads" {
+  expect is_allowed("ann", db => db.calls.put(2, call_by("ann")))
+  expect is_allowed("ann", db => {
+    db.calls.remove(1)
+    db.notes.remove(1)
+  })
+
+  rank = each(0, Role.lead.rank())
+  expect not is_allowed("bo", rank, db => db.calls.put(2, call_by("ann")))
+  expect not is_allowed("bo", rank, db => db.calls.put(1, call_by("bo")))
+  expect not is_allowed("bo", rank, db => {
+    _ = db.calls.update(1, call => { call.setup[10] = 11 })
+  })
+
+  expect not is_allowed("bo", rank, db => {
+    db.calls.remove(1)
+    db.notes.remove(1)
+  })
+
+  expect not is_allowed("ann", rank, db => db.calls.put(1, call_by("bo")))
+}
+
+test "a call keeps the time when it was logged" {
+  expect not is_allowed("ann", db => db.calls.put(1, Call {
+    ..call_by("ann"),
+    logged_at: Moment.epoch() + 1h,
+  }))
+}
+
+fn may_answer(trait_id: Int, value_id: Int) -> Bool {
+  is_allowed("ann", db => {
+    _ = db.calls.update(1, call => { call.setup[trait_id] = value_id })
+  })
+}
+
+test "what's newly put on a call is on its list, and isn't retired" {
+  expect may_answer(10, 11)
+  expect not may_answer(10, each(1, 21, 23, 99)) and not may_answer(22, 23)
+  wrong = Call { ..call_by("ann"), complaint_id: each(10, 20, 99) }
+  expect not is_allowed("ann", db => db.calls.put(each(1, 2), wrong))
+}
+
+test "only a call's author can change its note, which is deleted with the call" {
+  expect is_allowed("ann", db => db.notes.put(1, Private("ann", "Done")))
+  expect not is_allowed("bo", db => db.notes.put(1, Private(each("ann", "bo"), "Done")))
+  expect not is_allowed("bo", db => db.notes.remove(1))
+  expect not is_allowed("ann", db => db.notes.put(2, Private("ann", "Done")))
+  expect not is_allowed("ann", db => db.calls.remove(1))
 }

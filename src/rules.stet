@@ -1,0 +1,55 @@
+// What each rule in `State.rules` tests, given the State before a change and after it.
+import ./state { Call, State }
+
+pub fn changes_only_own_name(before: State, after: State, user_id: Str) -> Bool {
+  after.names.all_changes(before.names, (id, _, _) => id == user_id)
+}
+
+pub fn leaves_lists_alone(before: State, after: State) -> Bool {
+  after.entries.all_changes(before.entries, (_, _, _) => false)
+}
+
+pub fn keeps_entries_listed(before: State, after: State) -> Bool {
+  after.entries.all_changes(before.entries, (_, old_entry, new_entry) => {
+    old_entry is none or new_entry?.list == old_entry?.list
+  })
+}
+
+pub fn changes_only_own_calls(before: State, after: State, user_id: Str) -> Bool {
+  after.calls.all_old_rows(before.calls, call => call.agent_id == user_id)
+    and after.calls.all_new_values(before.calls, call => call.agent_id, id => id == user_id)
+}
+
+pub fn keeps_times(before: State, after: State) -> Bool {
+  after.calls.all_changes(before.calls, (_, old_call, new_call) => {
+    old_call is none or new_call is none or new_call?.logged_at == old_call?.logged_at
+  })
+}
+
+pub fn uses_only_offered_entries(before: State, after: State) -> Bool {
+  after.calls.all_changes(before.calls, (_, old_call, new_call) => {
+    call = new_call else return true
+    adds_only_offered(after, old_call, call)
+  })
+}
+
+fn adds_only_offered(db: State, old_call: Call?, call: Call) -> Bool {
+  (old_call?.complaint_id == call.complaint_id or db.offers(:complaints, call.complaint_id))
+    and call.setup.all((trait_id, value_id) => {
+      (old_call is some(earlier) and earlier.setup.get(trait_id) == value_id)
+        or (db.offers(:traits, trait_id) and db.offers(:values_of(trait_id), value_id))
+    })
+}
+
+pub fn changes_only_own_notes(before: State, after: State, user_id: Str) -> Bool {
+  after.notes.all_changes(before.notes, (number, _, new_note) => {
+    call = after.calls.get(number) else before.calls.get(number) else return false
+    call.agent_id == user_id and (new_note is none or new_note?.owner == user_id)
+  })
+}
+
+pub fn deletes_notes_with_calls(before: State, after: State) -> Bool {
+  after.calls.all_changes(before.calls, (number, _, new_call) => {
+    new_call is not none or not after.notes.has(number)
+  })
+}
