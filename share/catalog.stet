@@ -10,3 +10,13 @@ pub data Trait { key id: Int, name: EntryName, is_retired: Bool, values: List<Ch
 
 // Each list is in the order that its entries were added, and includes the retired ones.
 pub data Catalog { complaints: List<Choice>, traits: List<Trait> }
+
+pub fn Catalog.find_trait(self, id: Int) -> Trait? { @traits.first_where(it => it.id == id) }
+
+// The name of a complaint or a value. It's blank for the moment that a page has heard of a new one,
+// and hasn't yet been sent the new lists.
+pub fn Catalog.name_of(self, id: Int) -> Text {
+  choices = @complaints + @traits.flat_map(it => it.values)
+  found = choices.first_where(it => it.id == id) else return ""
+  found.name
+}

@@ -1,7 +1,8 @@
 // Scenes run the real main on a simulated network, disk and clock.
 import test_tabs { open_tab }
 import server/scenarios
-import ./account { joined, signed_in }  // so that stet eval has them
+
+// These are for `stet eval src/main.stet`.
 
 // Starts the server and runs a scene.
 pub fn play(scene: fn()) {

@@ -4,8 +4,10 @@ import calls { CallError }
 import site
 import ./layout { Plain }
 import ./account_screen
+import ./call_screen
 import ./findings_screen
 import ./lists_screen
+import ./log_screen
 import ./people_screen
 import ./reset_screens
 import ./sign_in { SignInForm }

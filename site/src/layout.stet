@@ -34,6 +34,7 @@ pub view Shell(children: view()) in Layout {
     <header>
       <a class="brand" href="/"><Icon name={icons.blend}/>"What the Failures Share"</a>
       <nav>
+        <NavLink section="log" href="/log"><Icon name={icons.phone_incoming}/>"Log a call"</NavLink>
         if @me.is_lead {
           <NavLink section="lists" href="/lists"><Icon name={icons.tags}/>"Lists"</NavLink>
           <NavLink section="people" href="/people"><Icon name={icons.users}/>"People"</NavLink>
