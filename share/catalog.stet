@@ -20,3 +20,10 @@ pub fn Catalog.name_of(self, id: Int) -> Text {
   found = choices.first_where(it => it.id == id) else return ""
   found.name
 }
+
+pub fn Catalog.active_traits(self) -> List<Trait> { @traits.filter(it => not it.is_retired) }
+
+// What the table of calls names a trait's column and its filter.
+pub fn trait_filter(trait_id: Int) -> Text { "trait{trait_id}" }
+
+pub const unknown_filter_value = "unknown"

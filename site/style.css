@@ -8,6 +8,7 @@
   .with-aside { grid-template-columns: minmax(0, 1fr) 20rem }
 }
 
+.period { width: auto }
 .my-name { max-width: 9rem; overflow: hidden; text-overflow: ellipsis; white-space: nowrap }
 
 .sign-in { width: 100%; max-width: 26rem; margin: 6vh auto 0 }

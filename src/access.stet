@@ -3,6 +3,7 @@
 import calls
 import server/backend { Staff, User }
 import server/private_rows
+import ../share/period { Period }
 import ./roles
 import ./state { Call, Entry, NoteText, State }
 
@@ -14,6 +15,17 @@ pub fn entry_to_change(db: State, _lead: Staff, id: Int) -> Entry {
 // The whole team may see every call.
 pub fn call(db: State, _user: User, number: Int) -> Call {
   db.calls.get(number) else fail calls.not_found("There's no such call. It may have been deleted.")
+}
+
+// Returns each call with its number, in the order of those.
+pub fn calls_in(db: State, _user: User, period: Period, now: Moment) -> List<(Int, Call)> {
+  var found = db.calls.all().to_list()
+  found.retain(((_, saved)) => period.includes(saved.logged_at, now))
+  found
+}
+
+pub fn own_latest_calls(db: State, user: User, count: Size) -> List<(Int, Call)> {
+  db.calls.all_with_key(it => it.agent, user.id).reversed().limit(count).to_list()
 }
 
 pub fn may_edit(user: User, saved: Call) -> Bool { saved.agent_id == user.id }

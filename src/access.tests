@@ -17,6 +17,8 @@ test "each route keeps users apart" with scenarios {
     :shared("/_calls/reset/*"),
     :shared("/_calls/lists/all"),
     :shared("/_calls/call_log/one"),
+    :shared("/_calls/call_search/list"),
+    :shared("/_calls/call_search/agents"),
   ])
 }
 

@@ -10,6 +10,10 @@ pub type ListId = state.ListId
 
 export query all(_user: User, db: State) -> Catalog { catalog_of(db) }
 
+pub fn name_of(db: State, id: Int) -> Text {
+  db.entries.get(id)?.name else panic("no entry is ever erased")
+}
+
 pub fn catalog_of(db: State) -> Catalog {
   traits = choices(db, :traits).map(it => Trait {
     id: it.id,

@@ -1,6 +1,7 @@
 // Scenes run the real main on a simulated network, disk and clock.
 import test_tabs { open_tab }
 import server/scenarios
+import ./account { joined, signed_in }  // so that stet eval has it
 
 // These are for `stet eval src/main.stet`.
 

@@ -4,6 +4,7 @@ import server/http
 import ./account
 import ./account_mail
 import ./call_log
+import ./call_search
 import ./lists
 import ./people
 import ./reset
@@ -20,6 +21,7 @@ pub fn config() -> http.Config {
 pub fn add(edit router: backend.Router) {
   account.add_routes(edit router)
   call_log.add_routes(edit router)
+  call_search.add_routes(edit router)
   lists.add_routes(edit router)
   people.add_routes(edit router)
   reset.add_routes(edit router)

@@ -41,13 +41,19 @@ pub type Setup = Map<Int, Int>
 
 pub data Call { agent_id: Text, logged_at: Moment, complaint_id: Int, setup: Setup }
 
+pub data CallIndexes { agent: store.Index<Text> }
+
+pub CallIndexes is store.Indexes<Int, Call> {
+  fn add_keys(edit self, _number: Int, call: Call) { @agent.add(call.agent_id) }
+}
+
 pub type NoteText = Text where it.char_count() <= 1_000, "Keep the note to 1,000 characters."
 
 pub type State {
   // By user id. Show these to others, and not email addresses.
   pub names: store.Table<Text, UserName> = store.Table(),
   pub entries: store.Table<Int, Entry, store.InMemory, EntryIndexes> = store.Table(),
-  pub calls: store.Table<Int, Call> = store.Table(),               // by number
+  pub calls: store.Table<Int, Call, store.InMemory, CallIndexes> = store.Table(),  // by number
   pub notes: store.Table<Int, Private<NoteText>> = store.Table(),  // by their call's number
   last_call_number: Int = 0,
 }

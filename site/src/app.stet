@@ -5,6 +5,7 @@ import site
 import ./layout { Plain }
 import ./account_screen
 import ./call_screen
+import ./calls_screen
 import ./findings_screen
 import ./lists_screen
 import ./log_screen

@@ -5,6 +5,7 @@ import router
 import widgets/dialog
 import widgets/menus
 import widgets/toasts
+import ../../share/period { Period }
 import ../../src/account
 import ./sign_in { SignInAgain }
 
@@ -35,6 +36,7 @@ pub view Shell(children: view()) in Layout {
       <a class="brand" href="/"><Icon name={icons.blend}/>"What the Failures Share"</a>
       <nav>
         <NavLink section="log" href="/log"><Icon name={icons.phone_incoming}/>"Log a call"</NavLink>
+        <NavLink section="calls" href="/calls"><Icon name={icons.list}/>"Calls"</NavLink>
         if @me.is_lead {
           <NavLink section="lists" href="/lists"><Icon name={icons.tags}/>"Lists"</NavLink>
           <NavLink section="people" href="/people"><Icon name={icons.users}/>"People"</NavLink>
@@ -68,3 +70,9 @@ view AccountMenu(name: Str) {
 // An input and its label. If what's typed is refused, Stet puts the reason after the label, inside
 // the div.
 pub view Field(label: Str, ...input) {<div><label>{label} <input .../></label></div>}
+
+pub view PeriodSelect(period: Period, on.change: Period) {
+  <select aria-label="Period" class="period" value={period} on.change={on.change(value)}>
+    for choice in Period.all { <option value={choice.name}>{choice.label}</option> }
+  </select>
+}

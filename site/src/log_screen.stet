@@ -1,13 +1,16 @@
 // Where an agent logs the call that they're on.
 import editing { Draft }
+import widgets/relative_time { RelativeTime }
 import ../../share/catalog { Catalog }
 import ../../src/call_log { Answer, Details }
+import ../../src/call_search { CallRow }
 import ../../src/lists
 import ./call_fields { CallFields }
 import ./layout { Shell }
 
 view LogScreen() at "/log" in Shell {
   live catalog = await Server.lists.all()
+  live latest = await Server.call_search.my_latest()
   var last_number: Int? = none
 
   <title>"Log a call"</title>
@@ -29,6 +32,7 @@ view LogScreen() at "/log" in Shell {
           <div role="status">
             if @last_number is some(number) { <Receipt number={number}/> }
           </div>
+          <LatestCalls latest={@latest}/>
         </aside>
       </div>
     }
@@ -62,4 +66,25 @@ view Receipt(number: Int) {
   <p class="alert success">
     <span><a href="/calls/{number}">"Call {number}"</a>" is logged."</span>
   </p>
+}
+
+view LatestCalls(latest: [CallRow]) {
+  <h2>"Your latest calls"</h2>
+  if latest.is_empty() {
+    <p class="muted">"The calls that you log will be listed here, in case one needs correcting."</p>
+  }
+  <ul class="list">
+    for call in latest {
+      <li>
+        <div>
+          <a href="/calls/{call.number}">{call.complaint}</a>
+          <small>
+            "#{call.number} · "
+            <RelativeTime at={call.logged_at} is_past={true}/>
+            " · {call.values.size.with_noun("trait", "traits")} known"
+          </small>
+        </div>
+      </li>
+    }
+  </ul>
 }

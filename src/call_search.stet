@@ -1,0 +1,111 @@
+// Finding calls, for the table of them.
+import fields
+import text_search
+import extra/data_table { Query, ServerPage }
+import extra/text_order
+import server/backend { Now, User }
+import ../share/catalog { trait_filter, unknown_filter_value }
+import ../share/period { Period }
+import ./access
+import ./account
+import ./lists
+import ./state { Call, State }
+
+pub data KnownValue { trait_id: Int, name: Text }
+
+pub data CallRow {
+  key number: Int,
+  logged_at: Moment,
+  complaint: Text,
+  agent: Text,
+  values: List<KnownValue>,
+}
+
+pub CallRow is fields.Fields
+
+export query list(user: User, db: State, now: Now, query: Query) -> ServerPage<CallRow> {
+  wanted = Wanted.read(db, query)
+  var found = access.calls_in(db, user, wanted.period, now)
+  found.retain(
+    ((number, call)) => wanted.allows(call) and has_words(db, user, number, call, wanted.words)
+  )
+
+  order = query.order("-number")
+  match order.field {
+    "complaint" =>
+      text_order.sort_by(edit found, ((_, call)) => lists.name_of(db, call.complaint_id))
+    "agent" => text_order.sort_by(edit found, ((_, call)) => account.name_of(db, call.agent_id))
+    "logged_at" => found.sort_by(((_, call)) => call.logged_at)
+    else => {}
+  }
+
+  if order.is_descending { found.reverse() }
+  page = query.page_of(found)
+  ServerPage {
+    rows: page.rows.map(((number, call)) => row(db, number, call)),
+    total: page.total,
+    query: page.query,
+  }
+}
+
+export query my_latest(user: User, db: State) -> List<CallRow> {
+  access.own_latest_calls(db, user, 5).map(((number, call)) => row(db, number, call))
+}
+
+export query agents(_user: User, db: State) -> List<data_table.FilterOption> {
+  var options =
+    db.names.all().map(it => data_table.FilterOption { value: it.key(), label: it.value() })
+  text_order.sort_by(edit options, it => it.label)
+  options
+}
+
+fn row(db: State, number: Int, call: Call) -> CallRow {
+  CallRow {
+    number,
+    logged_at: call.logged_at,
+    complaint: lists.name_of(db, call.complaint_id),
+    agent: account.name_of(db, call.agent_id),
+    values: call.setup.map((trait_id, id) => KnownValue { trait_id, name: lists.name_of(db, id) }),
+  }
+}
+
+// A table's filters. Each lists the ids that are ticked, and one with none lets every call through.
+data Wanted {
+  period: Period,
+  complaints: List<Text>,
+  agents: List<Text>,
+  values_by_trait: Map<Int, List<Text>>,
+  words: List<Text>,
+}
+
+fn Wanted.read(db: State, query: Query) -> Wanted {
+  traits = lists.catalog_of(db).active_traits()
+  Wanted {
+    period: Period.from_name(query.filter_value("period")) else :ever,
+    complaints: query.filter_values("complaint"),
+    agents: query.filter_values("agent"),
+    values_by_trait: Map.of(traits, it => (it.id, query.filter_values(trait_filter(it.id)))),
+    words: query.search_words(),
+  }
+}
+
+fn Wanted.allows(self, call: Call) -> Bool {
+  passes(@complaints, call.complaint_id)
+    and (@agents.is_empty() or @agents.has(call.agent_id))
+    and @values_by_trait.all((trait_id, ticked) => passes(ticked, call.setup.get(trait_id)))
+}
+
+fn passes(ticked: [Text], entry_id: Int?) -> Bool {
+  if ticked.is_empty() { return true }
+  id = entry_id else return ticked.has(unknown_filter_value)
+  ticked.has("{id}")
+}
+
+fn has_words(db: State, user: User, number: Int, call: Call, words: [Text]) -> Bool {
+  if words.is_empty() { return true }
+  shown = row(db, number, call)
+  values = shown.values.map(it => it.name).join(" ")
+  note = access.note(db, user, number) else ""
+  text = text_search.fold("{number} {shown.complaint} {shown.agent} {values} {note}")
+  words.all(word => text.contains(word))
+}

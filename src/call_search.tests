@@ -1,0 +1,80 @@
+import test_tabs { BrowserTab, css, role }
+import server/scenarios { day, move_clock, wait }
+import ./account { joined, signed_in }
+import ./desk { add_lists, log }
+import ./lists { entry_named }
+import ./main { play }
+import ./people { invited }
+
+with scenarios, test_tabs
+
+pub fn numbers(tab: BrowserTab) -> List<Text> { tab.texts(css(".row-link")) }
+
+test "the table shows each call's setup, newest first, and follows other people's calls" {
+  play(() => {
+    (lead, ann) = (add_lists(), joined("ann"))
+    tab = ann.open_tab("/calls")
+    expect tab.is_visible("No calls have been logged yet.")
+    log(ann, 1, "Restarts", ["4.2"])
+    log(lead, 1, "No heat", ["C wire", "4.1"])
+    wait(3s)
+    expect tab.texts(css("tbody tr > :not(:last-child)")).join("|")
+      == "#2|No heat|C wire|4.1|Support lead|#1|Restarts|–|4.2|ann"
+  })
+}
+
+test "calls are filtered by complaint, value, unknown trait and agent, and sorted" {
+  play(() => {
+    (lead, (ann, ann_id)) = (add_lists(), invited("ann"))
+    log(ann, 1, "Restarts", ["4.2"])
+    log(lead, 1, "No heat", ["4.2"])
+    log(lead, 1, "Restarts", ["4.1"])
+    log(ann, 1, "No heat", [])
+    version = trait_filter(entry_named(ann, "Version").id)
+    (restarts, newest) = (entry_named(ann, "Restarts").id, entry_named(ann, "4.2").id)
+    expect numbers(ann.open_tab("/calls?filter={version}:{newest}")) == ["#2", "#1"]
+    expect numbers(ann.open_tab("/calls?filter={version}:{newest},complaint:{restarts}")) == ["#1"]
+    expect numbers(ann.open_tab("/calls?filter={version}:unknown")) == ["#4"]
+    expect numbers(ann.open_tab("/calls?filter=agent:{ann_id}")) == ["#4", "#1"]
+    expect numbers(ann.open_tab("/calls?sort=complaint")) == ["#2", "#4", "#1", "#3"]
+    expect numbers(ann.open_tab("/calls?sort=agent")) == ["#1", "#4", "#2", "#3"]
+  })
+}
+
+test "a period leaves out older calls, and the second page starts where the first ends" {
+  play(() => {
+    log(add_lists(), 26, "Restarts", [])
+    move_clock(day * 8)
+    lead = signed_in("lead")
+    log(lead, 1, "No heat", [])
+    tab = lead.open_tab("/calls?page=2")
+    expect numbers(tab) == ["#2", "#1"]
+    tab.type("Period", "Last 7 days")
+    expect numbers(tab) == ["#27"]
+  })
+}
+
+test "a search finds a note only for its author and the lead" {
+  play(() => {
+    (lead, ann, bo) = (add_lists(), joined("ann"), joined("bo"))
+    log(ann, 1, "Restarts", [], note: "Mrs. Okafor")
+    log(ann, 1, "Restarts", ["C wire"])
+    for reader in [lead, ann] {
+      expect numbers(reader.open_tab("/calls?search=OKAFOR")) == ["#1"]
+    }
+
+    expect numbers(bo.open_tab("/calls?search=OKAFOR")).is_empty()
+    expect numbers(bo.open_tab("/calls?search=wire")) == ["#2"]
+  })
+}
+
+test "the form lists an agent's own five latest calls" {
+  play(() => {
+    (lead, ann) = (add_lists(), joined("ann"))
+    log(ann, 5, "Restarts", [])
+    log(ann, 1, "No heat", [])
+    log(lead, 1, "No heat", [])
+    expect ann.open_tab("/log").texts(css("aside li a"))
+      == ["No heat", "Restarts", "Restarts", "Restarts", "Restarts"]
+  })
+}
