@@ -3,8 +3,6 @@ import test_tabs { open_tab }
 import server/scenarios
 import ./account { joined, signed_in }  // so that stet eval has it
 
-// These are for `stet eval src/main.stet`.
-
 // Starts the server and runs a scene.
 pub fn play(scene: fn()) {
   settings: [Str] = [

@@ -1,0 +1,150 @@
+// Counts one complaint's calls under every value, and every pair of values. comparing_spec.stet
+// defines what the claims here mean.
+part comparing_spec
+
+import ../share/contrast { Condition, Contrast, Half, Pair, Tally }
+
+// A call, as far as one complaint is concerned. `setup` has the value of each trait that's known.
+pub data Observation { is_hit: Bool, setup: Map<Int, Int> }
+
+pub data Single { condition: Condition, contrast: Contrast }
+
+// Returns the values under which the complaint has a raised share, in no useful order.
+pub fn listed_singles(calls: [Observation], trait_ids: [Int]) -> List<Single> {
+  claim every single in result {
+    compares_one(counts_of(single.contrast), calls, single.condition)
+      and stands_out(single.contrast)
+  }
+
+  var listed = List<Single>()
+  for trait_id in trait_ids {
+    counts = count_one(calls, trait_id)
+    for value_id, _ in counts.by_key {
+      contrast = counts.contrast(value_id)
+      if contrast.has_enough_calls() and contrast.is_raised() {
+        listed.push(Single { condition: Condition { trait_id, value_id }, contrast })
+      }
+    }
+  }
+
+  listed
+}
+
+// Returns the pairs of values that beat each of their halves, in no useful order.
+pub fn listed_pairs(calls: [Observation], trait_ids: [Int]) -> List<Pair> {
+  claim every pair in result { is_counted_from(pair, calls) and deserves_listing(pair) }
+
+  var listed = List<Pair>()
+  for at, first_id in trait_ids {
+    invariant every pair in listed { is_counted_from(pair, calls) and deserves_listing(pair) }
+
+    for second_id in trait_ids[at + 1..] {
+      invariant every pair in listed { is_counted_from(pair, calls) and deserves_listing(pair) }
+
+      listed.extend(pairs_of(calls, first_id, second_id).filter(pair => is_listed(pair)))
+    }
+  }
+
+  listed
+}
+
+fn is_listed(pair: Pair) -> Bool {
+  claim result == deserves_listing(pair)
+
+  proof beating_is_outdoing(pair.together, pair.first.alone)
+  proof beating_is_outdoing(pair.together, pair.second.alone)
+  proof beating_is_outdoing(pair.together, pair.first.on_same_calls)
+  proof beating_is_outdoing(pair.together, pair.second.on_same_calls)
+  pair.verdict() is :listed
+}
+
+// Returns each pair of these two traits' values that some call has.
+pub fn pairs_of(calls: [Observation], first_id: Int, second_id: Int) -> List<Pair> {
+  claim every pair in result { is_counted_from(pair, calls) }
+
+  (first, second) = (count_one(calls, first_id), count_one(calls, second_id))
+  same_calls = count_two(calls, first_id, second_id)
+  var pairs = List<Pair>()
+  for values, _ in same_calls.by_both.by_key {
+    invariant every pair in pairs { is_counted_from(pair, calls) }
+
+    found = Pair {
+      first: Half {
+        condition: Condition(first_id, values.0),
+        alone: first.contrast(values.0),
+        on_same_calls: same_calls.by_first.contrast(values.0),
+      },
+      second: Half {
+        condition: Condition(second_id, values.1),
+        alone: second.contrast(values.1),
+        on_same_calls: same_calls.by_second.contrast(values.1),
+      },
+      together: same_calls.by_both.contrast(values),
+    }
+
+    prove is_counted_from(found, calls)
+    pairs.push(found)
+  }
+
+  pairs
+}
+
+// Some calls, tallied in all and under each key.
+data Groups<K: Key + Copy + Owned> { all: Tally = Tally {}, by_key: Map<K, Tally> = Map() }
+
+fn Groups.add(edit self, key: K, call: Observation) {
+  @all.add(call.is_hit)
+  @by_key.get_or_insert(key, Tally {}).add(call.is_hit)
+}
+
+// Sets one key's calls against the rest.
+fn Groups.contrast(self, key: K) -> Contrast {
+  inside = @by_key.get(key) else Tally {}
+  Contrast { inside, outside: @all.without(inside) }
+}
+
+// Groups the calls where the trait is known, by its value.
+fn count_one(calls: [Observation], trait_id: Int) -> Groups<Int> {
+  claim every id: Int {
+    compares_one(result.counts(id), calls, Condition(trait_id, id))
+  }
+
+  var groups = Groups<Int> {}
+  for at, call in calls {
+    invariant every id: Int {
+      compares_one(groups.counts(id), calls[..at], Condition(trait_id, id))
+    }
+
+    if call.setup.get(trait_id) is some(value_id) { groups.add(value_id, call) }
+  }
+
+  groups
+}
+
+// The calls where both of two traits are known, grouped in three ways.
+data TwoTraits {
+  by_first: Groups<Int> = Groups {},
+  by_second: Groups<Int> = Groups {},
+  by_both: Groups<(Int, Int)> = Groups {},
+}
+
+fn count_two(calls: [Observation], first_id: Int, second_id: Int) -> TwoTraits {
+  claim groups_by_one(result.by_first, calls, first_id, second_id)
+  claim groups_by_one(result.by_second, calls, second_id, first_id)
+  claim groups_by_both(result.by_both, calls, first_id, second_id)
+
+  var counts = TwoTraits {}
+  for at, call in calls {
+    invariant groups_by_one(counts.by_first, calls[..at], first_id, second_id)
+    invariant groups_by_one(counts.by_second, calls[..at], second_id, first_id)
+    invariant groups_by_both(counts.by_both, calls[..at], first_id, second_id)
+
+    first = call.setup.get(first_id) else continue
+    second = call.setup.get(second_id) else continue
+    counts.by_first.add(first, call)
+    counts.by_second.add(second, call)
+    counts.by_both.add((first, second), call)
+  }
+
+  counts
+}
