@@ -4,7 +4,7 @@ const wiring = 1
 const version = 2
 
 // Returns `count` calls with this setup, of which `hits` are about the complaint.
-fn group(wiring_value: Int?, version_value: Int?, hits: Int, count: Size) -> List<Observation> {
+pub fn group(wiring_value: Int?, version_value: Int?, hits: Int, count: Size) -> List<Observation> {
   var setup = Map<Int, Int>()
   if wiring_value is some(id) { setup[wiring] = id }
   if version_value is some(id) { setup[version] = id }
@@ -16,7 +16,7 @@ fn listed_values(calls: [Observation]) -> List<(Int, Int)> {
     .map(it => (it.first.condition.value_id, it.second.condition.value_id))
 }
 
-fn contrast_of(hits: Int, calls: Int, other_hits: Int, other_calls: Int) -> Contrast {
+pub fn contrast_of(hits: Int, calls: Int, other_hits: Int, other_calls: Int) -> Contrast {
   Contrast {
     inside: Tally { calls, hits },
     outside: Tally { calls: other_calls, hits: other_hits },
