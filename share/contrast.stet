@@ -28,6 +28,8 @@ pub fn Contrast.has_enough_calls(self) -> Bool {
   @inside.calls >= least_calls and @outside.calls >= least_calls
 }
 
+pub fn Contrast.gap(self) -> F64 { @inside.share() - @outside.share() }
+
 pub fn Contrast.is_raised(self) -> Bool { has_higher_share(@inside, @outside) }
 
 // Whether this has both a higher share than `other`, and a wider gap.

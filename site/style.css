@@ -2,6 +2,14 @@
 
 @palette { color: #c2410c; gray: warm }
 
+/* A thermostat's two colors. The group in question is hot, and the rest are cool. */
+:root {
+  --hot: light-dark(#ea580c, #fb923c);
+  --cool: light-dark(#5b87ad, #6d9bc3);
+  --faded-hot: light-dark(#f0a376, #a8683a);
+  --faded-cool: light-dark(#a3bcd2, #4c6781);
+}
+
 /* A screen's main part, with a narrower one beside it where there's room. */
 .with-aside { display: grid; gap: 2rem; align-items: start; grid-template-columns: minmax(0, 1fr) }
 @media (width >= 60rem) {

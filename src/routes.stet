@@ -5,6 +5,7 @@ import ./account
 import ./account_mail
 import ./call_log
 import ./call_search
+import ./findings
 import ./lists
 import ./people
 import ./reset
@@ -22,6 +23,7 @@ pub fn add(edit router: backend.Router) {
   account.add_routes(edit router)
   call_log.add_routes(edit router)
   call_search.add_routes(edit router)
+  findings.add_routes(edit router)
   lists.add_routes(edit router)
   people.add_routes(edit router)
   reset.add_routes(edit router)

@@ -1,6 +1,155 @@
-// The first screen.
-import ./layout { Shell }
+// The first screen, which shows what sets one complaint apart.
+import ../../share/catalog { Catalog }
+import ../../share/contrast { least_calls }
+import ../../share/period { Period }
+import ../../src/findings { Finding, Report }
+import ../../src/lists
+import ./finding_card { EvidenceBadge, FindingCard }
+import ./layout { PeriodSelect, Shell }
+import ./wording
 
-view FindingsScreen() at "/" in Shell {
-  <main class="flow"><p class="empty">"No calls have been logged yet."</p></main>
+view FindingsScreen(complaint: Int? = none, edit period: Period = :ever) at "/" in Shell {
+  live catalog = await Server.lists.all()
+  live found = await Server.findings.report(complaint, @period)
+
+  <title>"Findings"</title>
+  <main class="flow">
+    if @found is some(report) {
+      <header>
+        <h1>"What sets “{report.chosen.name}” apart?"</h1>
+        <PeriodSelect period={@period} on.change={@period = value}/>
+      </header>
+      <ComplaintLinks report={report} period={@period}/>
+      if report.overall.hits == 0 {
+        <p class="empty">"No calls about this have been logged in this period."</p>
+      } else {
+        <Headline catalog={@catalog} report={report}/>
+        <div class="findings" key={report.chosen.id}>
+          <FindingList
+            id="pairs"
+            catalog={@catalog}
+            report={report}
+            findings={report.pairs}
+            period={@period}
+            empty="No pair beats its traits alone."
+          >
+            <h2>"Pairs of traits"</h2>
+            <p>"Listed only if they beat each trait alone."</p>
+          </FindingList>
+          <FindingList
+            id="singles"
+            catalog={@catalog}
+            report={report}
+            findings={report.singles}
+            period={@period}
+            empty="No single trait stands out."
+          >
+            <h2>"Single traits"</h2>
+            <p>"Each value against the trait's other values."</p>
+          </FindingList>
+        </div>
+        <ReadingGuide comparison_count={report.comparison_count}/>
+      }
+    } else {
+      <p class="empty">"No complaints are listed yet."</p>
+    }
+  </main>
+}
+
+view ComplaintLinks(report: Report, period: Period) {
+  <nav class="complaints" aria-label="Complaints">
+    for counted in report.complaints key counted.complaint.id {
+      complaint = counted.complaint
+      <a
+        href="/?complaint={complaint.id}&period={period.name}"
+        aria-current={if complaint.id == report.chosen.id { "page" }}
+      >
+        <span>
+          {complaint.name} if complaint.is_retired { " (retired)" }
+        </span>
+        <small>" {counted.calls.with_noun("call", "calls")}"</small>
+      </a>
+    }
+  </nav>
+}
+
+view Headline(catalog: Catalog, report: Report) {
+  <div class="headline" class.found={report.headline is not none}>
+    if report.headline is some(finding) {
+      verb = if finding.evidence is :strong { "cluster" } else { "may cluster" }
+      <h2>
+        if finding.halves.is_empty() {
+          "These calls {verb} under "
+        } else {
+          "These calls {verb} where "
+        }
+        for i, condition in finding.conditions key i {
+          if i > 0 { " meets " }
+          <em>{wording.describe(catalog, condition)}</em>
+        }
+      </h2>
+      <p>
+        "“{report.chosen.name}” is {wording.percent(finding.contrast.inside)}% of the calls from those homes, and {wording.percent(finding.contrast.outside)}% of the rest."
+      </p>
+    } else {
+      <h2>"Nothing sets these calls apart yet"</h2>
+      <p>"Any differences so far could be chance, or rest on too few calls."</p>
+    }
+    <small>
+      "In all, it's {wording.hits_of_calls(report.overall)} calls ({wording.percent(report.overall)}%)."
+    </small>
+  </div>
+}
+
+const first_shown = 3
+
+view FindingList(
+  catalog: Catalog,
+  report: Report,
+  findings: [Finding],
+  period: Period,
+  empty: Str,
+  children: view(),
+  ...div,
+) {
+  var limit = first_shown
+
+  <div class="stack" ...>
+    <hgroup>children()</hgroup>
+    if findings.is_empty() { <p class="empty">{empty}</p> }
+    for finding in findings[..min(@limit, findings.size)] key finding.conditions {
+      <FindingCard catalog={catalog} report={report} finding={finding} period={period}/>
+    }
+    if findings.size > @limit {
+      <button class="ghost" on.click={@limit += 10}>
+        "Show more ({findings.size - @limit} left)"
+      </button>
+    }
+  </div>
+}
+
+view ReadingGuide(comparison_count: Int) {
+  <details>
+    <summary>"How to read this"</summary>
+    <div class="stack guide">
+      <p>
+        "Each bar is this complaint's share of the calls in one group. It isn't a failure rate, since homes with no trouble don't call, and a share also rises where another complaint is rare."
+      </p>
+      <p>
+        "A call whose trait is unknown is left out of both bars. Each bar needs at least {least_calls} calls. The surest findings come first, and then the widest gaps."
+      </p>
+      <p>
+        <EvidenceBadge evidence={:strong}/>
+        " Luck would seldom give this, even once in all {comparison_count.with_commas()} comparisons. A pair also has to lead each of its traits that clearly."
+      </p>
+      <p>
+        <EvidenceBadge evidence={:possible}/>
+        " Luck would give this in at most one comparison out of 100. More calls will settle it."
+      </p>
+      <p>
+        <EvidenceBadge evidence={:weak}/>
+        " Luck often gives this. For a pair, one of its traits may be doing all the work."
+      </p>
+    </div>
+  </details>
 }

@@ -35,6 +35,7 @@ pub view Shell(children: view()) in Layout {
     <header>
       <a class="brand" href="/"><Icon name={icons.blend}/>"What the Failures Share"</a>
       <nav>
+        <NavLink section="" href="/"><Icon name={icons.chart_bar}/>"Findings"</NavLink>
         <NavLink section="log" href="/log"><Icon name={icons.phone_incoming}/>"Log a call"</NavLink>
         <NavLink section="calls" href="/calls"><Icon name={icons.list}/>"Calls"</NavLink>
         if @me.is_lead {

@@ -1,0 +1,50 @@
+// One listed value or pair.
+import ../../share/catalog { Catalog }
+import ../../share/period { Period }
+import ../../src/findings { Evidence, Finding, Report }
+import ./bars { Conditions, PairedBars }
+import ./wording
+
+pub view FindingCard(catalog: Catalog, report: Report, finding: Finding, period: Period) {
+  live contrast = finding.contrast
+  live left_out = report.overall.calls - @contrast.inside.calls - @contrast.outside.calls
+
+  <article class="card stack finding" class.weak={finding.evidence is :weak}>
+    <div class="row">
+      <Conditions catalog={catalog} conditions={finding.conditions}/>
+      <div class="row end">
+        <EvidenceBadge evidence={finding.evidence}/>
+        <strong class="gap">{wording.gap_in_points(@contrast)}</strong>
+      </div>
+    </div>
+    <PairedBars
+      contrast={@contrast}
+      inside_label={if finding.halves.is_empty() { "With it" } else { "With both" }}
+    />
+    if not finding.halves.is_empty() {
+      <ul class="halves">
+        for i, half in finding.halves key i {
+          <li>
+            "{catalog.name_of(half.condition.value_id)} alone: {wording.percent(half.alone.inside)}%, {wording.gap_in_points(half.alone)}"
+          </li>
+        }
+      </ul>
+    }
+    <div class="row links">
+      <a href={wording.calls_link(report.chosen.id, finding.conditions, period)}>
+        "See the {@contrast.inside.hits.with_noun("call", "calls")}"
+      </a>
+      if @left_out > 0 {
+        <span class="muted end left-out">"{@left_out.with_commas()} left out as unknown"</span>
+      }
+    </div>
+  </article>
+}
+
+pub view EvidenceBadge(evidence: Evidence) {
+  match evidence {
+    :strong => <span class="badge primary">"Strong evidence"</span>
+    :possible => <span class="badge warning">"Worth watching"</span>
+    :weak => <span class="badge">"Could be chance"</span>
+  }
+}

@@ -1,0 +1,40 @@
+// How comparisons are put into words and links.
+import ../../share/catalog { Catalog, trait_filter }
+import ../../share/contrast { Condition, Contrast, Tally }
+import ../../share/period { Period }
+
+// Rounds to the nearest whole number, and a half up.
+pub fn percent(tally: Tally) -> Int {
+  if tally.calls <= 0 { 0 } else { (tally.hits * 200 + tally.calls) / (tally.calls * 2) }
+}
+
+expect percent(Tally { calls: 8, hits: 1 }) == 13 and percent(Tally { calls: 3, hits: 1 }) == 33
+
+// This subtracts the rounded shares, so that it agrees with the bars beside it.
+pub fn gap_in_points(contrast: Contrast) -> Text {
+  if contrast.outside.calls == 0 { return "no gap" }
+  points = percent(contrast.inside) - percent(contrast.outside)
+  sign = if points < 0 { "−" } else { "+" }
+  "{sign}{points.abs().with_noun("point", "points")}"
+}
+
+pub fn hits_of_calls(tally: Tally) -> Text {
+  "{tally.hits.with_commas()} of {tally.calls.with_commas()}"
+}
+
+pub fn trait_name(catalog: Catalog, condition: Condition) -> Text {
+  listed = catalog.find_trait(condition.trait_id) else return ""
+  listed.name
+}
+
+pub fn describe(catalog: Catalog, condition: Condition) -> Text {
+  "{trait_name(catalog, condition)}: {catalog.name_of(condition.value_id)}"
+}
+
+// The table of calls, showing just those that meet all the conditions.
+pub fn calls_link(complaint_id: Int, conditions: [Condition], period: Period) -> Href {
+  var filters = conditions.map(it => "{trait_filter(it.trait_id)}:{it.value_id}")
+  filters.push("complaint:{complaint_id}")
+  if period is not :ever { filters.push("period:{period.name}") }
+  "/calls?filter={filters.join(",")}"
+}
