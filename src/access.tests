@@ -74,6 +74,7 @@ fn set_up_users(name: Str) -> Customer {
     staff: [lead],  // They may see every user's data.
     staff_only: [
       "/_calls/people/*", "/_calls/lists/add", "/_calls/lists/rename", "/_calls/lists/set_retired",
+      "/_calls/samples/set_up", "/_calls/samples/remove",
     ],
     refused: [(signed_out, "/_calls/account/me"), (leaver, only_for_the_team)],
   }

@@ -27,7 +27,7 @@ export query one(user: User, db: State, number: Int) -> LoggedCall {
   LoggedCall {
     number,
     details: details_of(db, user, number, call),
-    agent: account.name_of(db, call.agent_id),
+    agent: account.author_of(db, call),
     logged_at: call.logged_at,
     may_edit: access.may_edit(user, call),
   }

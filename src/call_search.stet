@@ -34,7 +34,7 @@ export query list(user: User, db: State, now: Now, query: Query) -> ServerPage<C
   match order.field {
     "complaint" =>
       text_order.sort_by(edit found, ((_, call)) => lists.name_of(db, call.complaint_id))
-    "agent" => text_order.sort_by(edit found, ((_, call)) => account.name_of(db, call.agent_id))
+    "agent" => text_order.sort_by(edit found, ((_, call)) => account.author_of(db, call))
     "logged_at" => found.sort_by(((_, call)) => call.logged_at)
     else => {}
   }
@@ -64,7 +64,7 @@ fn row(db: State, number: Int, call: Call) -> CallRow {
     number,
     logged_at: call.logged_at,
     complaint: lists.name_of(db, call.complaint_id),
-    agent: account.name_of(db, call.agent_id),
+    agent: account.author_of(db, call),
     values: call.setup.map((trait_id, id) => KnownValue { trait_id, name: lists.name_of(db, id) }),
   }
 }
@@ -91,7 +91,7 @@ fn Wanted.read(db: State, query: Query) -> Wanted {
 
 fn Wanted.allows(self, call: Call) -> Bool {
   passes(@complaints, call.complaint_id)
-    and (@agents.is_empty() or @agents.has(call.agent_id))
+    and (@agents.is_empty() or @agents.any(id => call.agent_id == id))
     and @values_by_trait.all((trait_id, ticked) => passes(ticked, call.setup.get(trait_id)))
 }
 

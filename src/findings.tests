@@ -1,3 +1,4 @@
+import random
 import test_tabs { BrowserTab, css }
 import server/scenarios { TestClient, day, move_clock, wait }
 import ./account { joined, signed_in }
@@ -112,4 +113,24 @@ test "the surest findings come first, and then the widest gaps" {
     finding(1, 9, :weak), finding(2, 3, :strong), finding(3, 8, :possible), finding(4, 5, :strong),
   ]
   expect strongest_first(unordered).map(it => it.conditions[0].value_id) == [4, 2, 3, 1]
+}
+
+test "on pure noise, at most one desk in 20 is shown strong evidence" {
+  traits = List.filled_by(4, id => {
+    values = List.filled_by(3, i => Choice { id: id * 3 + i, name: "Value", is_retired: false })
+    Trait { id, name: "Trait", is_retired: false, values }
+  })
+
+  var rng = random.new(0), misled = 0
+  for _ in 0..200 {
+    noise = List.filled_by(200, _ => Observation {
+      is_hit: rng.chance(0.3),
+      setup: Map.of(traits, it => (it.id, it.id * 3 + rng.below(3))),
+    })
+
+    found = pair_findings(noise, traits) + single_findings(noise, traits)
+    if found.any(it => it.evidence == :strong) { misled += 1 }
+  }
+
+  expect misled <= 10
 }

@@ -15,14 +15,25 @@ pub fn keeps_entries_listed(before: State, after: State) -> Bool {
   })
 }
 
-pub fn changes_only_own_calls(before: State, after: State, user_id: Str) -> Bool {
-  after.calls.all_old_rows(before.calls, call => call.agent_id == user_id)
-    and after.calls.all_new_values(before.calls, call => call.agent_id, id => id == user_id)
+pub fn changes_only_own_calls(before: State, after: State, user_id: Str, is_lead: Bool) -> Bool {
+  after.calls.all_old_rows(before.calls, call => answers_for(call.agent_id, user_id, is_lead))
+    and after.calls.all_new_values(
+      before.calls,
+      call => call.agent_id,
+      id => answers_for(id, user_id, is_lead),
+    )
 }
 
-pub fn keeps_times(before: State, after: State) -> Bool {
+// A sample call has no agent, and is left to the leads.
+fn answers_for(agent_id: Text?, user_id: Str, is_lead: Bool) -> Bool {
+  if agent_id is some(id) { id == user_id } else { is_lead }
+}
+
+pub fn keeps_authors_and_times(before: State, after: State) -> Bool {
   after.calls.all_changes(before.calls, (_, old_call, new_call) => {
-    old_call is none or new_call is none or new_call?.logged_at == old_call?.logged_at
+    earlier = old_call else return true
+    later = new_call else return true
+    later.agent_id == earlier.agent_id and later.logged_at == earlier.logged_at
   })
 }
 

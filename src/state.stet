@@ -39,12 +39,16 @@ pub EntryIndexes is store.Indexes<Int, Entry> {
 // The id of each trait that's known, and the id of its value.
 pub type Setup = Map<Int, Int>
 
-pub data Call { agent_id: Text, logged_at: Moment, complaint_id: Int, setup: Setup }
+// A sample call has no agent.
+pub data Call { agent_id: Text?, logged_at: Moment, complaint_id: Int, setup: Setup }
+
+// The key under which the index has the sample calls.
+pub const no_agent = "no agent"
 
 pub data CallIndexes { agent: store.Index<Text> }
 
 pub CallIndexes is store.Indexes<Int, Call> {
-  fn add_keys(edit self, _number: Int, call: Call) { @agent.add(call.agent_id) }
+  fn add_keys(edit self, _number: Int, call: Call) { @agent.add(call.agent_id else no_agent) }
 }
 
 pub type NoteText = Text where it.char_count() <= 1_000, "Keep the note to 1,000 characters."
@@ -108,13 +112,15 @@ pub State is saved_state.Stored {
     proved require kept_entries
 
     kept_calls = tx.keeps_rule(
-      "people log, edit and delete only their own calls",
-      rules.changes_only_own_calls(before, after, user_id),
+      "people log, edit and delete only their own calls, and a lead the samples",
+      rules.changes_only_own_calls(before, after, user_id, is_lead),
     )
     proved require kept_calls
 
-    kept_times =
-      tx.keeps_rule("a call keeps the time when it was logged", rules.keeps_times(before, after))
+    kept_times = tx.keeps_rule(
+      "a call keeps its author and its time",
+      rules.keeps_authors_and_times(before, after),
+    )
     proved require kept_times
 
     kept_notes = tx.keeps_rule(

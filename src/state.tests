@@ -20,7 +20,7 @@ fn is_allowed(user_id: Str, role: Int = 0, make_edit: fn(edit State)) -> Bool {
   tx.broken_rule is none  // It's an Error, whose text() is the rule's message, or else its name.
 }
 
-fn call_by(agent_id: Text) -> Call {
+fn call_by(agent_id: Text?) -> Call {
   Call { agent_id, logged_at: Moment.epoch(), complaint_id: 1, setup: Setup() }
 }
 
@@ -78,6 +78,12 @@ test "a call keeps the time when it was logged" {
     ..call_by("ann"),
     logged_at: Moment.epoch() + 1h,
   }))
+}
+
+test "only a lead adds a sample call, and nobody passes their own off as one" {
+  expect is_allowed("lee", Role.lead.rank(), db => db.calls.put(2, call_by(none)))
+  expect not is_allowed("ann", db => db.calls.put(2, call_by(none)))
+  expect not is_allowed("ann", Role.lead.rank(), db => db.calls.put(1, call_by(none)))
 }
 
 fn may_answer(trait_id: Int, value_id: Int) -> Bool {

@@ -2,13 +2,18 @@
 import ../../share/catalog { Catalog }
 import ../../share/contrast { least_calls }
 import ../../share/period { Period }
+import ../../src/account
 import ../../src/findings { Finding, Report }
 import ../../src/lists
+import ../../src/samples
 import ./finding_card { EvidenceBadge, FindingCard }
+import ./getting_started { SampleNotice, Welcome }
 import ./layout { PeriodSelect, Shell }
 import ./wording
 
 view FindingsScreen(complaint: Int? = none, edit period: Period = :ever) at "/" in Shell {
+  live me = await Server.account.me()
+  live sample_count = await Server.samples.count()
   live catalog = await Server.lists.all()
   live found = await Server.findings.report(complaint, @period)
 
@@ -16,7 +21,12 @@ view FindingsScreen(complaint: Int? = none, edit period: Period = :ever) at "/" 
   <main class="flow">
     if @found is some(report) {
       <header>
-        <h1>"What sets “{report.chosen.name}” apart?"</h1>
+        <hgroup>
+          <h1>"What sets “{report.chosen.name}” apart?"</h1>
+          if @sample_count > 0 {
+            <SampleNotice count={@sample_count} is_lead={@me.is_lead}/>
+          }
+        </hgroup>
         <PeriodSelect period={@period} on.change={@period = value}/>
       </header>
       <ComplaintLinks report={report} period={@period}/>
@@ -51,7 +61,7 @@ view FindingsScreen(complaint: Int? = none, edit period: Period = :ever) at "/" 
         <ReadingGuide comparison_count={report.comparison_count}/>
       }
     } else {
-      <p class="empty">"No complaints are listed yet."</p>
+      <Welcome is_lead={@me.is_lead}/>
     }
   </main>
 }

@@ -1,0 +1,106 @@
+// Ready-made lists for a new desk, and made-up calls to try the app with.
+import calls
+import random
+import server/backend { Staff, Tx, User }
+import ./lists
+import ./state { Call, Setup, State, no_agent }
+
+const usual_complaints: [Str] = [
+  "Restarts", "Wi-Fi drops", "Short cycling", "No heat", "Blank screen", "Wrong reading",
+]
+
+// In the sample, `weights` says how common each value is, and `known` how often an agent learns it.
+data UsualTrait { name: Text, values: List<Text>, weights: List<F64>, known: F64 }
+
+const usual_traits: List<UsualTrait> = [
+  UsualTrait {
+    name: "Software",
+    values: ["4.0", "4.1", "4.2", "4.3"],
+    weights: [1.0, 3.0, 4.0, 2.0],
+    known: 0.9,
+  },
+  UsualTrait {
+    name: "Wiring",
+    values: ["C-wire", "No C-wire", "Power adapter"],
+    weights: [5.0, 3.0, 2.0],
+    known: 0.8,
+  },
+  UsualTrait {
+    name: "Furnace",
+    values: ["Gas", "Heat pump", "Electric", "Oil"],
+    weights: [5.0, 3.0, 1.5, 1.0],
+    known: 0.85,
+  },
+  UsualTrait {
+    name: "Installer",
+    values: ["Homeowner", "Contractor"],
+    weights: [1.0, 1.0],
+    known: 0.75,
+  },
+  UsualTrait { name: "Router", values: ["Standard", "Mesh"], weights: [2.0, 1.0], known: 0.55 },
+]
+
+const sample_size = 900
+
+export mutation set_up(_lead: Staff, edit db: State, edit tx: Tx, with_calls: Bool) {
+  if db.entries.size() > 0 { fail calls.invalid("Someone has already started the lists.") }
+  ids = add_usual_lists(edit db)
+  if not with_calls { return }
+
+  var rng = random.new(2)
+  for age in reverse 1..=sample_size {
+    (complaint_id, setup) = make_up_call(edit rng, ids)
+    _ = db.add_call(Call { agent_id: none, logged_at: tx.now - 97m * age, complaint_id, setup })
+  }
+}
+
+export query count(_user: User, db: State) -> Int { db.calls.count_by(it => it.agent, no_agent) }
+
+export mutation remove(_lead: Staff, edit db: State) {
+  for number in db.calls.all_with_key(it => it.agent, no_agent).keys() { db.calls.remove(number) }
+}
+
+// Returns each entry's id, by its name.
+fn add_usual_lists(edit db: State) -> Map<Text, Int> {
+  var ids = Map<Text, Int>()
+  for name in usual_complaints { ids[name] = lists.add_entry(edit db, :complaints, name) }
+  for usual in usual_traits {
+    trait_id = lists.add_entry(edit db, :traits, usual.name)
+    ids[usual.name] = trait_id
+    for name in usual.values {
+      ids[name] = lists.add_entry(edit db, :values_of(trait_id), name)
+    }
+  }
+
+  ids
+}
+
+fn make_up_call(edit rng: random.Rng, ids: Map<Text, Int>) -> (Int, Setup) {
+  var home = List<Text>(), setup = Setup()
+  for usual in usual_traits {
+    value = usual.values[pick(edit rng, usual.weights)]
+    home.push(value)
+    if rng.chance(usual.known) { setup[id_of(ids, usual.name)] = id_of(ids, value) }
+  }
+
+  complaint = usual_complaints[pick(edit rng, usual_complaints.map(it => likelihood(it, home)))]
+  (id_of(ids, complaint), setup)
+}
+
+// Two pairs and one single trait are planted here. The other complaints have no cause to find.
+fn likelihood(complaint: Str, home: [Text]) -> F64 {
+  match complaint {
+    "Restarts" if home.has("4.2") and home.has("No C-wire") => 12.0
+    "Short cycling" if home.has("Heat pump") and home.has("Homeowner") => 7.0
+    "Wi-Fi drops" if home.has("Mesh") => 4.0
+    else => 1.0
+  }
+}
+
+fn pick(edit rng: random.Rng, weights: [F64]) -> Int {
+  rng.weighted(weights) else panic("the weights are positive")
+}
+
+fn id_of(ids: Map<Text, Int>, name: Str) -> Int {
+  ids.get(name) else panic("it has just been listed")
+}

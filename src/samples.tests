@@ -1,0 +1,49 @@
+import test_tabs { css }
+import server/scenarios
+import ./account { joined, signed_in }
+import ./desk { log }
+import ./findings
+import ./main { play }
+
+with scenarios, test_tabs
+
+test "the findings name each planted cause, and invent none" {
+  play(() => {
+    lead = signed_in("lead")
+    lead.send(Server.samples.set_up(true))
+    catalog = lead.send(Server.lists.all())
+    causes = catalog.complaints.map(complaint => {
+      headline = lead.send(Server.findings.report(complaint.id, :ever))?.headline else return ""
+      if headline.evidence != :strong { return "" }
+      headline.conditions.map(it => catalog.name_of(it.value_id)).join(" + ")
+    })
+
+    expect causes == ["4.2 + No C-wire", "Mesh", "Heat pump + Homeowner", "", "", ""]
+  })
+}
+
+test "a lead tries the sample and removes it, which leaves the team's own calls" {
+  play(() => {
+    (tab, ann) = (signed_in("lead").open_tab("/"), joined("ann"))
+    tab.click("Try it with sample calls")
+    expect tab.is_visible("The figures include 900 made-up calls.")
+    log(ann, 1, "Restarts", ["4.2"])
+    expect not ann.open_tab("/").is_visible("Remove the sample")
+    tab.click("Remove the sample")
+    tab.click("Remove")
+    expect tab.is_visible("In all, it's 1 of 1 calls (100%).")
+      and not tab.screen().contains("made-up")
+  })
+}
+
+test "only a lead sets up the lists, and only once" {
+  play(() => {
+    (lead, ann) = (signed_in("lead"), joined("ann"))
+    expect not ann.open_tab("/").is_visible("Start with the usual lists")
+    expect ann.send(Server.samples.set_up(true)) fails e and e.kind is :forbidden
+    expect ann.send(Server.samples.remove()) fails e and e.kind is :forbidden
+    lead.open_tab("/").click("Start with the usual lists")
+    expect lead.send(Server.samples.set_up(true)) fails e and e.kind is :invalid
+    expect lead.send(Server.samples.count()) == 0
+  })
+}
