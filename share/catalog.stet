@@ -8,6 +8,8 @@ pub data Choice { key id: Int, name: EntryName, is_retired: Bool }
 
 pub data Trait { key id: Int, name: EntryName, is_retired: Bool, values: List<Choice> }
 
+pub fn Trait.as_choice(self) -> Choice { Choice { id: @id, name: @name, is_retired: @is_retired } }
+
 // Each list is in the order that its entries were added, and includes the retired ones.
 pub data Catalog { complaints: List<Choice>, traits: List<Trait> }
 

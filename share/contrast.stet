@@ -61,6 +61,10 @@ pub data Half { condition: Condition, alone: Contrast, on_same_calls: Contrast }
 
 pub data Pair { first: Half, second: Half, together: Contrast }
 
+pub fn Pair.value_ids(self) -> (Int, Int) {
+  (@first.condition.value_id, @second.condition.value_id)
+}
+
 // Without the second test, a pair could win just by leaving out the calls where a trait is unknown.
 pub fn Pair.beats(self, half: Half) -> Bool {
   @together.beats(half.alone) and @together.beats(half.on_same_calls)

@@ -16,6 +16,8 @@ test "each route keeps users apart" with scenarios {
   access_test.run(play_with_lists, set_up_users, [
     :shared("/_calls/reset/*"),
     :shared("/_calls/lists/all"),
+    :shared("/_calls/samples/count"),
+    :shared("/_calls/crossing/grid"),
     :shared("/_calls/findings/*"),
     :shared("/_calls/call_log/one"),
     :shared("/_calls/call_search/list"),

@@ -60,7 +60,7 @@ export query report(
   }
 }
 
-fn choose(complaints: [Choice], asked_id: Int?) -> Choice? {
+pub fn choose(complaints: [Choice], asked_id: Int?) -> Choice? {
   id = asked_id else return complaints.first_where(it => not it.is_retired)
   complaints.first_where(it => it.id == id) else fail calls.not_found("There's no such complaint.")
 }
@@ -75,7 +75,7 @@ fn count_complaints(complaints: [Choice], logged: [(Int, Call)]) -> List<Complai
     .filter(it => it.calls > 0 or not it.complaint.is_retired)
 }
 
-fn observe(logged: [(Int, Call)], complaint_id: Int) -> List<Observation> {
+pub fn observe(logged: [(Int, Call)], complaint_id: Int) -> List<Observation> {
   logged.map(((_, call)) => Observation {
     is_hit: call.complaint_id == complaint_id,
     setup: call.setup,
@@ -83,7 +83,7 @@ fn observe(logged: [(Int, Call)], complaint_id: Int) -> List<Observation> {
 }
 
 // Each value is compared alone, and with each value of every earlier trait.
-fn count_comparisons(traits: [Trait]) -> Int {
+pub fn count_comparisons(traits: [Trait]) -> Int {
   var count = 0, earlier_values = 0
   for listed in traits {
     count += listed.values.size * (1 + earlier_values)

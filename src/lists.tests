@@ -6,7 +6,7 @@ import ./people { invited }
 
 pub fn entry_named(user: TestClient, name: Str) -> Choice {
   listed = user.send(Server.lists.all())
-  traits = listed.traits.map(it => Choice { id: it.id, name: it.name, is_retired: it.is_retired })
+  traits = listed.traits.map(it => it.as_choice())
   entries = listed.complaints + traits + listed.traits.flat_map(it => it.values)
   entries.first_where(it => it.name == name) else panic("{name} isn't listed")
 }

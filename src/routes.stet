@@ -5,6 +5,7 @@ import ./account
 import ./account_mail
 import ./call_log
 import ./call_search
+import ./crossing
 import ./findings
 import ./lists
 import ./people
@@ -24,6 +25,7 @@ pub fn add(edit router: backend.Router) {
   account.add_routes(edit router)
   call_log.add_routes(edit router)
   call_search.add_routes(edit router)
+  crossing.add_routes(edit router)
   findings.add_routes(edit router)
   lists.add_routes(edit router)
   people.add_routes(edit router)

@@ -6,6 +6,7 @@ import ./layout { Plain }
 import ./account_screen
 import ./call_screen
 import ./calls_screen
+import ./compare_screen
 import ./findings_screen
 import ./lists_screen
 import ./log_screen

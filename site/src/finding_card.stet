@@ -34,6 +34,11 @@ pub view FindingCard(catalog: Catalog, report: Report, finding: Finding, period:
       <a href={wording.calls_link(report.chosen.id, finding.conditions, period)}>
         "See the {@contrast.inside.hits.with_noun("call", "calls")}"
       </a>
+      if finding.conditions is [first, second] {
+        <a href={wording.grid_link(report.chosen.id, first, second, period)}>
+          "Compare these traits"
+        </a>
+      }
       if @left_out > 0 {
         <span class="muted end left-out">"{@left_out.with_commas()} left out as unknown"</span>
       }

@@ -36,6 +36,9 @@ pub view Shell(children: view()) in Layout {
       <a class="brand" href="/"><Icon name={icons.blend}/>"What the Failures Share"</a>
       <nav>
         <NavLink section="" href="/"><Icon name={icons.chart_bar}/>"Findings"</NavLink>
+        <NavLink section="compare" href="/compare">
+          <Icon name={icons.layout_grid}/>"Compare"
+        </NavLink>
         <NavLink section="log" href="/log"><Icon name={icons.phone_incoming}/>"Log a call"</NavLink>
         <NavLink section="calls" href="/calls"><Icon name={icons.list}/>"Calls"</NavLink>
         if @me.is_lead {

@@ -48,13 +48,11 @@ const trait_effect =
 const value_effect = "Agents can no longer choose it. The calls that have it are still compared."
 
 view TraitCard(listed: Trait) {
-  live entry = Choice { id: listed.id, name: listed.name, is_retired: listed.is_retired }
-
   <div class="card stack" class.retired-trait={listed.is_retired}>
     <div class="row">
       <h3>{listed.name}</h3>
       if listed.is_retired { <span class="badge">"Retired"</span> }
-      <EntryMenu entry={@entry} effect={trait_effect} class="ghost icon end">
+      <EntryMenu entry={listed.as_choice()} effect={trait_effect} class="ghost icon end">
         <Icon name={icons.ellipsis}/>
       </EntryMenu>
     </div>

@@ -38,3 +38,7 @@ pub fn calls_link(complaint_id: Int, conditions: [Condition], period: Period) ->
   if period is not :ever { filters.push("period:{period.name}") }
   "/calls?filter={filters.join(",")}"
 }
+
+pub fn grid_link(complaint_id: Int, row: Condition, column: Condition, period: Period) -> Href {
+  "/compare?complaint={complaint_id}&rows={row.trait_id}&columns={column.trait_id}&row={row.value_id}&column={column.value_id}&period={period.name}"
+}

@@ -1,0 +1,2 @@
+.comparison { --gap: 0.6rem; padding-top: 1rem; border-top: 1px solid var(--border) }
+.verdict { font-weight: 500 }

@@ -1,0 +1,62 @@
+// One pair beside each of its values alone, and the reason that it's listed or isn't.
+import ../../share/catalog { Catalog }
+import ../../share/contrast { Condition, Contrast, Pair, least_calls }
+import ../../share/period { Period }
+import ../../src/crossing { Cell }
+import ./bars { Conditions, PairedBars }
+import ./finding_card { EvidenceBadge }
+import ./wording
+
+pub view PairPanel(catalog: Catalog, complaint_id: Int, cell: Cell, period: Period) {
+  pair = cell.pair
+  both = [pair.first.condition, pair.second.condition]
+  hits = pair.together.inside.hits
+
+  <div class="card stack">
+    <p class="verdict" role="status">
+      {explain(catalog, pair)}
+      if pair.verdict() is :listed { " " <EvidenceBadge evidence={cell.evidence}/> }
+    </p>
+    <Comparison catalog={catalog} conditions={both} contrast={pair.together}/>
+    <Comparison catalog={catalog} conditions={[pair.first.condition]} contrast={pair.first.alone}/>
+    <Comparison
+      catalog={catalog}
+      conditions={[pair.second.condition]}
+      contrast={pair.second.alone}
+    />
+    if hits > 0 {
+      <a href={wording.calls_link(complaint_id, both, period)}>
+        "See the {hits.with_noun("call", "calls")} with both"
+      </a>
+    }
+  </div>
+}
+
+view Comparison(catalog: Catalog, conditions: [Condition], contrast: Contrast) {
+  <div class="stack comparison">
+    <div class="row">
+      <Conditions catalog={catalog} conditions={conditions}/>
+      <strong class="end gap">{wording.gap_in_points(contrast)}</strong>
+    </div>
+    <PairedBars
+      contrast={contrast}
+      inside_label={if conditions.size == 1 { "With it" } else { "With both" }}
+    />
+  </div>
+}
+
+fn explain(catalog: Catalog, pair: Pair) -> Text {
+  match pair.verdict() {
+    :listed => "Listed, since it beats each trait alone."
+    :too_few_calls => "Not listed, since each side needs at least {least_calls} calls."
+    :not_raised => "Not listed, since the complaint is no more common here than in the rest."
+    :no_better_than(half) => {
+      name = catalog.name_of(half.condition.value_id)
+      if not pair.together.beats(half.alone) {
+        return "Not listed, since it doesn't beat “{name}” alone."
+      }
+
+      "Not listed. On the calls where both traits are known, it doesn't beat “{name}” alone, which has {wording.percent(half.on_same_calls.inside)}% and {wording.gap_in_points(half.on_same_calls)} there."
+    }
+  }
+}

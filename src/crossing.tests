@@ -1,0 +1,60 @@
+import test_tabs { css }
+import server/scenarios
+import ./account { joined }
+import ./desk { add_lists, log }
+import ./findings { log_restarts }
+import ./main { play }
+
+with scenarios, test_tabs
+
+test "a finding opens its grid, whose squares are those worked out by hand" {
+  play(() => {
+    tab = log_restarts().open_tab("/")
+    tab.click("Compare these traits")
+    expect tab.texts(css("thead th")) == ["Wiring", "4.1", "4.2"]
+    expect tab.texts(css("tbody strong, .square"))
+      == ["C wire", "20% 1 of 5", "11% 1 of 9", "Two wires", "13% 1 of 8", "90% 9 of 10"]
+    expect tab.has_text(css(".left-out"), "6 calls left out")
+    expect tab.texts(css(".verdict"))
+      == ["Listed, since it beats each trait alone. Strong evidence"]
+    expect tab.texts(css(".tally"))
+      == ["9 of 10", "3 of 22", "12 of 21", "2 of 14", "10 of 19", "2 of 15"]
+
+    tab.type("Rows", "Version")
+    expect tab.texts(css(".square small")) == ["1 of 5", "1 of 8", "1 of 9", "9 of 10"]
+  })
+}
+
+test "a square says why its pair isn't listed" {
+  play(() => {
+    tab = log_restarts().open_tab("/compare")
+    tab.click("C wire with 4.1: 1 of 5")
+    expect tab.has_text(css(".verdict"), "no more common here")
+    tab.type("Complaint", "No heat")
+    expect tab.texts(css(".verdict")) == ["Not listed, since it doesn't beat “C wire” alone."]
+    expect tab.texts(css(".gap")) == ["+21 points", "+43 points", "+40 points"]
+  })
+}
+
+test "a pair that only wins by leaving calls out is explained" {
+  play(() => {
+    lead = add_lists()
+    log(lead, 5, "Restarts", ["Two wires", "4.2"])
+    expect lead.open_tab("/compare").has_text(css(".verdict"), "each side needs at least 5 calls")
+    log(lead, 5, "No heat", ["C wire", "4.1"])
+    log(lead, 2, "No heat", ["Two wires"])
+    expect lead.open_tab("/compare")
+      .has_text(css(".verdict"), "“Two wires” alone, which has 100% and +100 points there")
+  })
+}
+
+test "with no lists or no calls, the screen says what's missing" {
+  play(() => {
+    expect joined("ann")
+      .open_tab("/compare")
+      .is_visible("A lead has to list a complaint and two traits first.")
+    expect add_lists()
+      .open_tab("/compare")
+      .is_visible("No call in this period has both of these traits.")
+  })
+}
