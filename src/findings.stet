@@ -60,6 +60,26 @@ export query report(
   }
 }
 
+pub data Pattern { complaint_id: Int, finding: Finding }
+
+// Returns the strongest finding that a call fits, if there's strong evidence for it. Half of a pair
+// doesn't count, since that value may be harmless without the other.
+export query pattern_of(user: User, db: State, now: Now, number: Int) -> Pattern? {
+  call = access.call(db, user, number)
+  observations = observe(access.calls_in(db, user, :ever, now), call.complaint_id)
+  traits = lists.catalog_of(db).active_traits()
+  pairs = pair_findings(observations, traits).filter(it => it.evidence == :strong)
+  paired = pairs.flat_map(it => it.conditions)
+  singles = single_findings(observations, traits)
+    .filter(it => it.evidence == :strong and not paired.has(it.conditions[0]))
+  finding = try strongest_first(pairs + singles).first_where(it => fits(call, it))
+  Pattern { complaint_id: call.complaint_id, finding }
+}
+
+fn fits(call: Call, found: Finding) -> Bool {
+  found.conditions.all(it => call.setup.get(it.trait_id) == it.value_id)
+}
+
 pub fn choose(complaints: [Choice], asked_id: Int?) -> Choice? {
   id = asked_id else return complaints.first_where(it => not it.is_retired)
   complaints.first_where(it => it.id == id) else fail calls.not_found("There's no such complaint.")

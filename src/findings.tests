@@ -1,5 +1,5 @@
 import random
-import test_tabs { BrowserTab, css }
+import test_tabs { BrowserTab, css, role }
 import server/scenarios { TestClient, day, move_clock, wait }
 import ./account { joined, signed_in }
 import ./call_search { numbers }
@@ -103,14 +103,31 @@ test "a period counts only its own calls, and so does its link" {
   })
 }
 
-fn finding(value_id: Int, hits: Int, rating: Evidence) -> Finding {
+fn log_by_form(tab: BrowserTab, choices: [Str]) {
+  for choice in choices { tab.click(role(:radio, choice)) }
+  tab.click("Log this call")
+}
+
+test "an agent is told if their call fits the whole of a known pattern" {
+  play(() => {
+    tab = log_restarts().open_tab("/log")
+    log_by_form(tab, ["Restarts", "Two wires", "4.2"])
+    expect tab.texts(css(".pattern p")) == [
+      "With Wiring: Two wires and Version: 4.2, “Restarts” is 91% of calls, against 14% elsewhere.",
+    ]
+    log_by_form(tab, ["No heat", "Two wires", "4.2"])
+    expect tab.count(css(".pattern")) == 0
+  })
+}
+
+fn rated(value_id: Int, hits: Int, rating: Evidence) -> Finding {
   contrast = Contrast { inside: Tally { calls: 10, hits }, outside: Tally { calls: 10 } }
   Finding { conditions: [Condition(0, value_id)], contrast, evidence: rating }
 }
 
 test "the surest findings come first, and then the widest gaps" {
   unordered = [
-    finding(1, 9, :weak), finding(2, 3, :strong), finding(3, 8, :possible), finding(4, 5, :strong),
+    rated(1, 9, :weak), rated(2, 3, :strong), rated(3, 8, :possible), rated(4, 5, :strong),
   ]
   expect strongest_first(unordered).map(it => it.conditions[0].value_id) == [4, 2, 3, 1]
 }

@@ -47,3 +47,14 @@ test "only a lead sets up the lists, and only once" {
     expect lead.send(Server.samples.count()) == 0
   })
 }
+
+test "a strong single trait is a pattern, unless it's half of a strong pair" {
+  play(() => {
+    lead = signed_in("lead")
+    lead.send(Server.samples.set_up(true))
+    log(lead, 1, "Wi-Fi drops", ["Mesh"])
+    log(lead, 1, "Restarts", ["No C-wire", "4.1"])
+    expect lead.send(Server.findings.pattern_of(901)) is not none
+    expect lead.send(Server.findings.pattern_of(902)) is none
+  })
+}

@@ -10,6 +10,7 @@ import ../../src/call_log { Details, LoggedCall }
 import ../../src/lists
 import ./call_fields { CallFields }
 import ./layout { Shell }
+import ./pattern_note { PatternNote }
 
 view CallScreen(number: Int) at "/calls/{number}" in Shell {
   live catalog = await Server.lists.all()
@@ -29,6 +30,7 @@ view CallScreen(number: Int) at "/calls/{number}" in Shell {
       } else {
         <CallFacts catalog={@catalog} details={@call.details}/>
       }
+      <PatternNote key={@call.details} catalog={@catalog} number={number}/>
     </div>
   </main>
 }

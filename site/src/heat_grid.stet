@@ -12,7 +12,7 @@ Line is fields.Fields
 // A square is known by the ids of its row's value and its column's.
 pub view HeatGrid(grid: Crossing, chosen: (Int, Int)?, on.choose: (Int, Int)) {
   live lines = grid.rows.values.map(it => Line { id: it.id, name: it.name })
-  live table = data_table.table(@lines, line => "{line.id}", columns_of(grid), is_paged: false)
+  live table = data_table.table(@lines, line => "{line.id}", columns_of(grid))
 
   <data_table.Table
     table={@table}
@@ -37,6 +37,7 @@ pub view HeatGrid(grid: Crossing, chosen: (Int, Int)?, on.choose: (Int, Int)) {
       }
     }
   </data_table.Table>
+  if @table.page_count > 1 { <data_table.Footer table={@table}/> }
 }
 
 fn columns_of(grid: Crossing) -> List<Column> {

@@ -7,6 +7,7 @@ import ../../src/call_search { CallRow }
 import ../../src/lists
 import ./call_fields { CallFields }
 import ./layout { Shell }
+import ./pattern_note { PatternNote }
 
 view LogScreen() at "/log" in Shell {
   live catalog = await Server.lists.all()
@@ -29,8 +30,14 @@ view LogScreen() at "/log" in Shell {
       <div class="with-aside">
         <NewCallForm catalog={@catalog} on.logged={@last_number = value}/>
         <aside class="stack">
-          <div role="status">
-            if @last_number is some(number) { <Receipt number={number}/> }
+          <div role="status" class="stack">
+            if @last_number is some(number) {
+              <Receipt number={number}/> <PatternNote
+                key={number}
+                catalog={@catalog}
+                number={number}
+              />
+            }
           </div>
           <LatestCalls latest={@latest}/>
         </aside>

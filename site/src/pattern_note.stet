@@ -1,0 +1,25 @@
+// Tells an agent when a call fits something that the team has already found.
+import ../../share/catalog { Catalog }
+import ../../src/findings { Pattern }
+import ./wording
+
+pub view PatternNote(catalog: Catalog, number: Int) {
+  var found: Pattern? = none
+
+  // This asks once. A live value would have the server compare every call again, for every agent,
+  // whenever anyone saved. The note is only a hint, so a failure shouldn't alarm anyone.
+  task look {
+    @found = await Server.findings.pattern_of(number) catch _ { none }
+  }
+
+  if @found is some(pattern) {
+    finding = pattern.finding
+    <div class="card stack pattern">
+      <h2>"It fits a known pattern"</h2>
+      <p>
+        "With {finding.conditions.map(it => wording.describe(catalog, it)).join(" and ")}, “{catalog.name_of(pattern.complaint_id)}” is {wording.percent(finding.contrast.inside)}% of calls, against {wording.percent(finding.contrast.outside)}% elsewhere."
+      </p>
+      <a href="/?complaint={pattern.complaint_id}">"See the findings"</a>
+    </div>
+  }
+}
