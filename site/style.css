@@ -16,8 +16,14 @@
   .with-aside { grid-template-columns: minmax(0, 1fr) 20rem }
 }
 
+aside > [role=status]:empty { position: absolute }
 .period { width: auto }
 .my-name { max-width: 9rem; overflow: hidden; text-overflow: ellipsis; white-space: nowrap }
+
+/* Between a phone and a full window, the bar only has room for its links. */
+@media (45rem <= width < 66rem) {
+  .app-name, .my-name { position: absolute; width: 1px; overflow: hidden; clip-path: inset(50%); white-space: nowrap }
+}
 
 .sign-in { width: 100%; max-width: 26rem; margin: 6vh auto 0 }
 .sign-in > svg { width: 2.5rem; height: 2.5rem; color: var(--primary-text) }

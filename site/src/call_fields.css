@@ -17,3 +17,4 @@
 .options label:has(:checked) { background: var(--primary); border-color: var(--primary); color: var(--primary-foreground) }
 .options .unknown { border-style: dashed; color: var(--muted-foreground) }
 .options label.unknown:has(:checked) { background: var(--accent); border-color: var(--input); color: var(--foreground) }
+.question :global(.field-error) { grid-column: -2; flex-basis: 100% }

@@ -27,14 +27,15 @@ pub view CallFields(catalog: Catalog, edit call: Draft<Details>) {
       <TraitField listed={listed} value_id={edit @call.answers[i].value_id}/>
     }
   }
-  <label class="question">
-    <span>"Note"</span>
+  <div class="question">
+    <label for="note">"Note"</label>
     <textarea
+      id="note"
       value={edit @call.note}
       rows="2"
       placeholder="Optional. Only you and the leads can read it."
     ></textarea>
-  </label>
+  </div>
 }
 
 view TraitField(listed: Trait, edit value_id: Draft<Int?>) {

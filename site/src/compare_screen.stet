@@ -3,6 +3,7 @@ import ../../share/catalog { Choice }
 import ../../share/period { Period }
 import ../../src/crossing { Cell, Crossing }
 import ../../src/lists
+import ./getting_started { SampleNotice }
 import ./heat_grid { HeatGrid }
 import ./layout { PeriodSelect, Shell }
 import ./pair_panel { PairPanel }
@@ -25,6 +26,7 @@ view CompareScreen(
       <hgroup>
         <h1>"Compare two traits"</h1>
         <p>"Pick a square to see whether that pair is listed, and why."</p>
+        <SampleNotice/>
       </hgroup>
       <PeriodSelect period={@period} on.change={@period = value}/>
     </header>

@@ -3,4 +3,5 @@
 .gap { font-variant-numeric: tabular-nums; white-space: nowrap }
 .halves { display: flex; flex-wrap: wrap; gap: 0.15rem 1.25rem; margin: 0; padding: 0; list-style: none; color: var(--muted-foreground) }
 .halves li { margin: 0 }
+.links { --gap: 0.25rem 1.25rem }
 .halves, .links { font-size: 0.8rem }

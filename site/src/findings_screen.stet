@@ -5,7 +5,6 @@ import ../../share/period { Period }
 import ../../src/account
 import ../../src/findings { Finding, Report }
 import ../../src/lists
-import ../../src/samples
 import ./finding_card { EvidenceBadge, FindingCard }
 import ./getting_started { SampleNotice, Welcome }
 import ./layout { PeriodSelect, Shell }
@@ -13,7 +12,6 @@ import ./wording
 
 view FindingsScreen(complaint: Int? = none, edit period: Period = :ever) at "/" in Shell {
   live me = await Server.account.me()
-  live sample_count = await Server.samples.count()
   live catalog = await Server.lists.all()
   live found = await Server.findings.report(complaint, @period)
 
@@ -23,9 +21,7 @@ view FindingsScreen(complaint: Int? = none, edit period: Period = :ever) at "/" 
       <header>
         <hgroup>
           <h1>"What sets “{report.chosen.name}” apart?"</h1>
-          if @sample_count > 0 {
-            <SampleNotice count={@sample_count} is_lead={@me.is_lead}/>
-          }
+          <SampleNotice/>
         </hgroup>
         <PeriodSelect period={@period} on.change={@period = value}/>
       </header>
@@ -61,7 +57,10 @@ view FindingsScreen(complaint: Int? = none, edit period: Period = :ever) at "/" 
         <ReadingGuide comparison_count={report.comparison_count}/>
       }
     } else {
-      <Welcome is_lead={@me.is_lead}/>
+      <Welcome
+        is_lead={@me.is_lead}
+        is_untouched={@catalog.complaints.is_empty() and @catalog.traits.is_empty()}
+      />
     }
   </main>
 }

@@ -1,16 +1,38 @@
 // What a new desk sees, and the reminder that its calls include made-up ones.
 import icons { Icon }
 import widgets/dialog
+import ../../src/account
 import ../../src/samples
 
-pub view Welcome(is_lead: Bool) {
-  <div class="empty">
-    <Icon name={icons.blend}/>
-    <h1>"Find what the failures share"</h1>
-    if is_lead {
+// The ready-made lists can only be loaded while there are no others, which `is_untouched` says.
+pub view Welcome(is_lead: Bool, is_untouched: Bool) {
+  <div class="stack welcome">
+    <hgroup>
+      <h1>"Find what the failures share"</h1>
       <p>
-        "Begin with the complaints that you hear, and the traits that agents should ask about. You can change them at any time."
+        "Some faults only show where two things meet, such as one software version and one kind of wiring."
       </p>
+    </hgroup>
+    <ol class="steps">
+      <li class="card">
+        <Icon name={icons.tags}/>
+        <h2>"List"</h2>
+        "A lead lists the complaints, and the traits to ask about."
+      </li>
+      <li class="card">
+        <Icon name={icons.phone_incoming}/>
+        <h2>"Log"</h2>
+        "Agents log each call, with whichever traits they learned."
+      </li>
+      <li class="card">
+        <Icon name={icons.chart_bar}/>
+        <h2>"Look"</h2>
+        "Every trait and every pair is compared as the calls come in."
+      </li>
+    </ol>
+    if not is_lead {
+      <p class="alert">"You can log calls as soon as a lead has listed some complaints."</p>
+    } else if is_untouched {
       <div class="row">
         <button class="primary" on.click={await Server.samples.set_up(true)}>
           "Try it with sample calls"
@@ -19,14 +41,15 @@ pub view Welcome(is_lead: Bool) {
         <a class="button ghost" href="/lists">"Write my own lists"</a>
       </div>
     } else {
-      <p>
-        "Once a lead has listed some complaints, you can log calls, and see here what they share."
-      </p>
+      <div class="row"><a class="button primary" href="/lists">"List a complaint"</a></div>
     }
   </div>
 }
 
-pub view SampleNotice(count: Int, is_lead: Bool) {
+pub view SampleNotice() {
+  live sample_count = Server.samples.count()
+  live me = Server.account.me()
+
   action remove() {
     skip if running
 
@@ -41,11 +64,14 @@ pub view SampleNotice(count: Int, is_lead: Bool) {
     }
   }
 
+  count = @sample_count else 0
+
+  if count == 0 { return }
   <p class="row muted">
     <span class="status warning">
       "The figures include {count.with_noun("made-up call", "made-up calls")}."
     </span>
-    if is_lead {
+    if @me?.is_lead == true {
       <button class="link" on.click={remove()}>"Remove the sample"</button>
     }
   </p>

@@ -33,7 +33,9 @@ pub view Shell(children: view()) in Layout {
 
   <div class="shell">
     <header>
-      <a class="brand" href="/"><Icon name={icons.blend}/>"What the Failures Share"</a>
+      <a class="brand" href="/">
+        <Icon name={icons.blend}/><span class="app-name">"What the Failures Share"</span>
+      </a>
       <nav>
         <NavLink section="" href="/"><Icon name={icons.chart_bar}/>"Findings"</NavLink>
         <NavLink section="compare" href="/compare">

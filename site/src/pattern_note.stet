@@ -1,6 +1,7 @@
 // Tells an agent when a call fits something that the team has already found.
 import ../../share/catalog { Catalog }
 import ../../src/findings { Pattern }
+import ./getting_started { SampleNotice }
 import ./wording
 
 pub view PatternNote(catalog: Catalog, number: Int) {
@@ -19,6 +20,7 @@ pub view PatternNote(catalog: Catalog, number: Int) {
       <p>
         "With {finding.conditions.map(it => wording.describe(catalog, it)).join(" and ")}, “{catalog.name_of(pattern.complaint_id)}” is {wording.percent(finding.contrast.inside)}% of calls, against {wording.percent(finding.contrast.outside)}% elsewhere."
       </p>
+      <SampleNotice/>
       <a href="/?complaint={pattern.complaint_id}">"See the findings"</a>
     </div>
   }
