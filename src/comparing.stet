@@ -34,14 +34,16 @@ pub fn listed_singles(calls: [Observation], trait_ids: [Int]) -> List<Single> {
 pub fn listed_pairs(calls: [Observation], trait_ids: [Int]) -> List<Pair> {
   claim every pair in result { is_counted_from(pair, calls) and deserves_listing(pair) }
 
+  alone = trait_ids.map(id => count_one(calls, id))
   var listed = List<Pair>()
-  for at, first_id in trait_ids {
+  for first in 0..trait_ids.size {
     invariant every pair in listed { is_counted_from(pair, calls) and deserves_listing(pair) }
 
-    for second_id in trait_ids[at + 1..] {
+    for second in first + 1..trait_ids.size {
       invariant every pair in listed { is_counted_from(pair, calls) and deserves_listing(pair) }
 
-      listed.extend(pairs_of(calls, first_id, second_id).filter(pair => is_listed(pair)))
+      pairs = pair_up(calls, trait_ids[first], alone[first], trait_ids[second], alone[second])
+      listed.extend(pairs.filter(pair => is_listed(pair)))
     }
   }
 
@@ -62,7 +64,20 @@ fn is_listed(pair: Pair) -> Bool {
 pub fn pairs_of(calls: [Observation], first_id: Int, second_id: Int) -> List<Pair> {
   claim every pair in result { is_counted_from(pair, calls) }
 
-  (first, second) = (count_one(calls, first_id), count_one(calls, second_id))
+  pair_up(calls, first_id, count_one(calls, first_id), second_id, count_one(calls, second_id))
+}
+
+// `first` and `second` are the two traits' own counts, which all their pairs share.
+fn pair_up(
+  calls: [Observation],
+  first_id: Int,
+  first: Groups<Int>,
+  second_id: Int,
+  second: Groups<Int>,
+) -> List<Pair> {
+  proved require groups_alone(first, calls, first_id) and groups_alone(second, calls, second_id)
+  claim every pair in result { is_counted_from(pair, calls) }
+
   same_calls = count_two(calls, first_id, second_id)
   var pairs = List<Pair>()
   for values, _ in same_calls.by_both.by_key {
@@ -105,15 +120,11 @@ fn Groups.contrast(self, key: K) -> Contrast {
 
 // Groups the calls where the trait is known, by its value.
 fn count_one(calls: [Observation], trait_id: Int) -> Groups<Int> {
-  claim every id: Int {
-    compares_one(result.counts(id), calls, Condition(trait_id, id))
-  }
+  claim groups_alone(result, calls, trait_id)
 
   var groups = Groups<Int> {}
   for at, call in calls {
-    invariant every id: Int {
-      compares_one(groups.counts(id), calls[..at], Condition(trait_id, id))
-    }
+    invariant groups_alone(groups, calls[..at], trait_id)
 
     if call.setup.get(trait_id) is some(value_id) { groups.add(value_id, call) }
   }
@@ -129,14 +140,14 @@ data TwoTraits {
 }
 
 fn count_two(calls: [Observation], first_id: Int, second_id: Int) -> TwoTraits {
-  claim groups_by_one(result.by_first, calls, first_id, second_id)
-  claim groups_by_one(result.by_second, calls, second_id, first_id)
+  claim groups_by_half(result.by_first, calls, first_id, second_id)
+  claim groups_by_half(result.by_second, calls, second_id, first_id)
   claim groups_by_both(result.by_both, calls, first_id, second_id)
 
   var counts = TwoTraits {}
   for at, call in calls {
-    invariant groups_by_one(counts.by_first, calls[..at], first_id, second_id)
-    invariant groups_by_one(counts.by_second, calls[..at], second_id, first_id)
+    invariant groups_by_half(counts.by_first, calls[..at], first_id, second_id)
+    invariant groups_by_half(counts.by_second, calls[..at], second_id, first_id)
     invariant groups_by_both(counts.by_both, calls[..at], first_id, second_id)
 
     first = call.setup.get(first_id) else continue

@@ -73,7 +73,13 @@ spec fn compares_half(
   compares(counts, calls, it => it.knows(half) and it.setup.has(other_id), it => it.meets(half))
 }
 
-spec fn groups_by_one(
+spec fn groups_alone(groups: Groups<Int>, calls: [Observation], trait_id: Int) -> Bool {
+  every id: Int {
+    compares_one(groups.counts(id), calls, Condition(trait_id, id))
+  }
+}
+
+spec fn groups_by_half(
   groups: Groups<Int>,
   calls: [Observation],
   trait_id: Int,
