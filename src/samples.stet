@@ -3,7 +3,7 @@ import calls
 import random
 import server/backend { Staff, Tx, User }
 import ./lists
-import ./state { Call, Setup, State, no_agent }
+import ./state { Call, Setup, State }
 
 const usual_complaints: [Str] = [
   "Restarts", "Wi-Fi drops", "Short cycling", "No heat", "Blank screen", "Wrong reading",
@@ -45,19 +45,54 @@ const sample_size = 900
 export mutation set_up(_lead: Staff, edit db: State, edit tx: Tx, with_calls: Bool) {
   if db.entries.size() > 0 { fail calls.invalid("Someone has already started the lists.") }
   ids = add_usual_lists(edit db)
-  if not with_calls { return }
+  if with_calls { add_sample_calls(edit db, ids, tx.now) }
+}
+
+fn add_sample_calls(edit db: State, ids: Map<Text, Int>, now: Moment) {
+  claim adds_only_samples(old db, db)
 
   var rng = random.new(2)
   for age in reverse 1..=sample_size {
+    invariant adds_only_samples(old db, db)
+
     (complaint_id, setup) = make_up_call(edit rng, ids)
-    _ = db.add_call(Call { agent_id: none, logged_at: tx.now - 97m * age, complaint_id, setup })
+    _ = db.add_call(Call { agent_id: none, logged_at: now - 97m * age, complaint_id, setup })
   }
 }
 
-export query count(_user: User, db: State) -> Int { db.calls.count_by(it => it.agent, no_agent) }
+export query count(_user: User, db: State) -> Int { db.calls.count_by(it => it.sample, 0) }
 
-export mutation remove(_lead: Staff, edit db: State) {
-  for number in db.calls.all_with_key(it => it.agent, no_agent).keys() { db.calls.remove(number) }
+export mutation remove(_lead: Staff, edit db: State) { remove_sample_calls(edit db) }
+
+fn remove_sample_calls(edit db: State) {
+  claim removes_only_samples(old db, db)
+
+  for number in db.calls.all_with_key(it => it.sample, 0).keys() {
+    invariant removes_only_samples(old db, db)
+
+    if db.notes.has(number) { panic("nobody can add a note to a sample call") }
+    db.calls.remove(number)
+  }
+}
+
+spec fn adds_only_samples(before: State, after: State) -> Bool {
+  every number: Int {
+    identical(after.calls.row(number), before.calls.row(number))
+      or (before.calls.row(number) is none and is_sample(after, number))
+  }
+}
+
+spec fn removes_only_samples(before: State, after: State) -> Bool {
+  every number: Int {
+    identical(after.calls.row(number), before.calls.row(number))
+      or (after.calls.row(number) is none
+        and after.notes.row(number) is none
+        and is_sample(before, number))
+  }
+}
+
+spec fn is_sample(db: State, number: Int) -> Bool {
+  db.calls.row(number) is some(call) and call.agent_id is none
 }
 
 // Returns each entry's id, by its name.

@@ -42,13 +42,13 @@ pub type Setup = Map<Int, Int>
 // A sample call has no agent.
 pub data Call { agent_id: Text?, logged_at: Moment, complaint_id: Int, setup: Setup }
 
-// The key under which the index has the sample calls.
-pub const no_agent = "no agent"
-
-pub data CallIndexes { agent: store.Index<Text> }
+// `sample` has the sample calls, all under the key 0.
+pub data CallIndexes { agent: store.Index<Text>, sample: store.Index<Int> }
 
 pub CallIndexes is store.Indexes<Int, Call> {
-  fn add_keys(edit self, _number: Int, call: Call) { @agent.add(call.agent_id else no_agent) }
+  fn add_keys(edit self, _number: Int, call: Call) {
+    if call.agent_id is some(id) { @agent.add(id) } else { @sample.add(0) }
+  }
 }
 
 pub type NoteText = Text where it.char_count() <= 1_000, "Keep the note to 1,000 characters."
