@@ -82,3 +82,35 @@ test "a call's author corrects and deletes it, and the others only read it" {
     expect bos_tab.is_visible("There's no such call. It may have been deleted.")
   })
 }
+
+test "a trait that's added during a call loses nothing, and is asked about on the next" {
+  play(() => {
+    lead = add_lists()
+    tab = joined("ann").open_tab("/log")
+    for choice in ["Restarts", "4.2"] { tab.click(choice) }
+    furnace = lead.send(Server.lists.add(:traits, "Furnace"))
+    _ = lead.send(Server.lists.add(:values_of(furnace), "Gas"))
+    wait(3s)
+    tab.click("Log this call")
+    for step in ["No heat", "Gas", "Log this call"] { tab.click(step) }
+    expect lead.send(Server.call_log.one(1)).details == details(lead, "Restarts", ["4.2"])
+    expect lead.send(Server.call_log.one(2)).details == details(lead, "No heat", ["Gas"])
+  })
+}
+
+test "corrections to one call from two devices are both kept" {
+  play(() => {
+    lead = add_lists()
+    log(lead, 1, "Restarts", ["4.1"])
+    (desktop, phone) = (lead.open_tab("/calls/1"), lead.open_tab("/calls/1", browser: "phone"))
+    desktop.click("C wire")
+    for step in ["Version unknown", "Save changes"] { phone.click(step) }
+    wait(3s)
+
+    // The first press only points out the other change.
+    desktop.click("Save changes")
+    expect lead.send(Server.call_log.one(1)).details == details(lead, "Restarts", [])
+    desktop.click("Save changes")
+    expect lead.send(Server.call_log.one(1)).details == details(lead, "Restarts", ["C wire"])
+  })
+}

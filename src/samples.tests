@@ -58,3 +58,14 @@ test "a strong single trait is a pattern, unless it's half of a strong pair" {
     expect lead.send(Server.findings.pattern_of(902)) is none
   })
 }
+
+test "three pairs are shown at first, and more on request" {
+  play(() => {
+    tab = signed_in("lead").open_tab("/")
+    tab.click("Try it with sample calls")
+    first = tab.texts(css("#pairs h3"))
+    tab.click(css("#pairs > button"))
+    more = tab.texts(css("#pairs h3"))
+    expect first.size == 3 and more.size > 3 and more[..3] == first[..]
+  })
+}
