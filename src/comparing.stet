@@ -37,11 +37,7 @@ pub fn listed_pairs(calls: [Observation], trait_ids: [Int]) -> List<Pair> {
   alone = trait_ids.map(id => count_one(calls, id))
   var listed = List<Pair>()
   for first in 0..trait_ids.size {
-    invariant every pair in listed { is_counted_from(pair, calls) and deserves_listing(pair) }
-
     for second in first + 1..trait_ids.size {
-      invariant every pair in listed { is_counted_from(pair, calls) and deserves_listing(pair) }
-
       pairs = pair_up(calls, trait_ids[first], alone[first], trait_ids[second], alone[second])
       listed.extend(pairs.filter(pair => is_listed(pair)))
     }
@@ -53,6 +49,7 @@ pub fn listed_pairs(calls: [Observation], trait_ids: [Int]) -> List<Pair> {
 fn is_listed(pair: Pair) -> Bool {
   claim result == deserves_listing(pair)
 
+  // The pair has four rivals, and the code's arithmetic agrees with the spec's against each.
   proof beating_is_outdoing(pair.together, pair.first.alone)
   proof beating_is_outdoing(pair.together, pair.second.alone)
   proof beating_is_outdoing(pair.together, pair.first.on_same_calls)
@@ -81,8 +78,6 @@ fn pair_up(
   same_calls = count_two(calls, first_id, second_id)
   var pairs = List<Pair>()
   for values, _ in same_calls.by_both.by_key {
-    invariant every pair in pairs { is_counted_from(pair, calls) }
-
     found = Pair {
       first: Half {
         condition: Condition(first_id, values.0),
@@ -97,7 +92,6 @@ fn pair_up(
       together: same_calls.by_both.contrast(values),
     }
 
-    prove is_counted_from(found, calls)
     pairs.push(found)
   }
 

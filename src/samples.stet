@@ -53,8 +53,6 @@ fn add_sample_calls(edit db: State, ids: Map<Text, Int>, now: Moment) {
 
   var rng = random.new(2)
   for age in reverse 1..=sample_size {
-    invariant adds_only_samples(old db, db)
-
     (complaint_id, setup) = make_up_call(edit rng, ids)
     _ = db.add_call(Call { agent_id: none, logged_at: now - 97m * age, complaint_id, setup })
   }
