@@ -1,9 +1,11 @@
 import test_tabs { css }
 import server/scenarios
-import ./account { joined }
+import ./account { joined, signed_in }
 import ./desk { add_lists, log }
 import ./findings { log_restarts }
+import ./lists { entry_named }
 import ./main { play }
+import ./samples
 
 with scenarios, test_tabs
 
@@ -14,6 +16,7 @@ test "a finding opens its grid, whose squares are those worked out by hand" {
     expect tab.texts(css("thead th")) == ["Wiring", "4.1", "4.2"]
     expect tab.texts(css("tbody strong, .square"))
       == ["C wire", "20% 1 of 5", "11% 1 of 9", "Two wires", "13% 1 of 8", "90% 9 of 10"]
+    expect tab.attribute(css(".square[aria-pressed=true]"), "style")?.contains("90%") == true
     expect tab.has_text(css(".left-out"), "6 calls left out")
     expect tab.texts(css(".verdict"))
       == ["Listed, since it beats each trait alone. Strong evidence"]
@@ -56,5 +59,17 @@ test "with no lists or no calls, the screen says what's missing" {
     expect add_lists()
       .open_tab("/compare")
       .is_visible("No call in this period has both of these traits.")
+  })
+}
+
+test "a finding's link opens its own complaint, traits and square" {
+  play(() => {
+    lead = signed_in("lead")
+    lead.send(Server.samples.set_up(true))
+    tab = lead.open_tab("/?complaint={entry_named(lead, "Short cycling").id}&period=month")
+    (names, tallies) = (tab.texts(css("#pairs h3")), tab.texts(css("#pairs .tally")))
+    tab.click(css("#pairs article:nth-of-type(2) a", text: "Compare these traits"))
+    expect tab.texts(css("h3"))[0] == names[1]
+    expect tab.texts(css(".tally"))[..2] == tallies[2..4]
   })
 }
