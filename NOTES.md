@@ -6,6 +6,7 @@ A *trait* is something to ask about an installation, such as its wiring. A *valu
 - **May a lead correct an agent's call?** The brief only says that agents edit their own. For now nobody changes another's call, so the calls of someone who has left stay as they are.
 - **What does it take for a pair to "beat" a trait?** We took the strictest reading. The pair needs a higher share and a wider gap than each of its values, both over all the calls where that value's trait is known and over just those where both traits are. A tie doesn't count.
 - **Is there only one lead?** There may be several, so that one can go on holiday. Any of them can demote or disable another.
+- **Is a share of calls the right measure?** It's what the brief asks for, but it isn't a failure rate. Where one complaint is common, every other's share is lower, so the others can seem to cluster elsewhere. Telling those apart would take a count of the installations that don't call.
 
 ## Rules that always hold
 Who may see and do what:
@@ -26,3 +27,16 @@ What's saved:
 What's shown:
 - A call whose trait is unknown is left out of both sides of every comparison that involves that trait.
 - A pair is listed only if it beats each of its traits alone.
+
+## Other rules
+- "The rest" of a pair is every other call where both traits are known, including those with just one of the two values.
+- Only a raised share is listed, and a single value needs five calls on each side, as a pair does.
+- Findings are ordered by their evidence, and then by their gap. The headline is the first of them all, whether it's a pair or a single value, unless that could be chance.
+- A gap is shown as the difference of the two rounded shares. What's listed is decided on the exact ones, so a pair can seem to tie with a trait that it just beats.
+- A retired trait is no longer compared. A retired value or complaint still is, and an edit may keep any of them.
+- A period counts back from now, in days of 24 hours. A call is dated when it's logged, and can't be backdated.
+- A call fits a known pattern if it matches a finding that has strong evidence over all time. Half of a strong pair doesn't count.
+- No value may be called "Unknown".
+- A trait that's added while an agent is filling in a call appears on their next one.
+- The usual lists and the sample can only be loaded while the lists are empty. Removing the sample leaves the lists and the team's own calls.
+- A deleted call's number is never used again.

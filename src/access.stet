@@ -1,5 +1,5 @@
-// Who may see and do what. Queries and mutations get their rows from these functions, and don't
-// test the user themselves.
+// Who may see and do what. Queries and mutations get calls and notes from these functions, and
+// don't test the user themselves.
 import calls
 import server/backend { Staff, User }
 import server/private_rows
