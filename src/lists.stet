@@ -63,6 +63,8 @@ export mutation set_retired(lead: Staff, edit db: State, seen: Seen<Choice>, is_
 
 // Returns the name as it's to be saved, unless the entry `id` can't have it.
 fn free_name(db: State, list: ListId, id: Int, typed: Str) -> EntryName {
+  claim if succeeds and list is :values_of(_) { unicode.name_key(result) != "unknown" }
+
   name = EntryName.of(Text(unicode.trim(typed))) else fail calls.invalid("Enter a name.")
   key = unicode.name_key(name)
 

@@ -1,4 +1,5 @@
 // What each rule in `State.rules` tests, given the State before a change and after it.
+import unicode
 import ./state { Call, State }
 
 pub fn changes_only_own_name(before: State, after: State, user_id: Str) -> Bool {
@@ -13,6 +14,14 @@ pub fn keeps_entries_listed(before: State, after: State) -> Bool {
   after.entries.all_changes(before.entries, (_, old_entry, new_entry) => {
     old_entry is none or new_entry?.list == old_entry?.list
   })
+}
+
+pub fn names_no_value_unknown(before: State, after: State) -> Bool {
+  after.entries.all_new_values(
+    before.entries,
+    entry => (entry.list, entry.name),
+    ((list, name)) => list is not :values_of(_) or unicode.name_key(name) != "unknown",
+  )
 }
 
 pub fn changes_only_own_calls(before: State, after: State, user_id: Str, is_lead: Bool) -> Bool {
@@ -35,6 +44,23 @@ pub fn keeps_authors_and_times(before: State, after: State) -> Bool {
     later = new_call else return true
     later.agent_id == earlier.agent_id and later.logged_at == earlier.logged_at
   })
+}
+
+// The sample is spread over the past, so that each period has some of it.
+pub fn dates_new_calls(before: State, after: State, now: Moment) -> Bool {
+  after.calls.all_changes(before.calls, (_, old_call, new_call) => {
+    if old_call is not none { return true }
+    call = new_call else return true
+    if call.agent_id is none { call.logged_at <= now } else { call.logged_at == now }
+  })
+}
+
+// The last number never falls, and each new call's is among those that this change has added.
+pub fn gives_fresh_numbers(before: State, after: State) -> Bool {
+  before.last_number() <= after.last_number()
+    and after.calls.all_changes(before.calls, (number, old_call, _) => {
+      old_call is not none or before.last_number() < number <= after.last_number()
+    })
 }
 
 pub fn uses_only_offered_entries(before: State, after: State) -> Bool {

@@ -1,6 +1,7 @@
 // Ready-made lists for a new desk, and made-up calls to try the app with.
 import calls
 import random
+import unicode
 import server/backend { Staff, Tx, User }
 import ./lists
 import ./state { Call, Setup, State }
@@ -49,10 +50,12 @@ export mutation set_up(_lead: Staff, edit db: State, edit tx: Tx, with_calls: Bo
 }
 
 fn add_sample_calls(edit db: State, ids: Map<Text, Int>, now: Moment) {
-  claim adds_only_samples(old db, db)
+  claim adds_only_samples(old db, db, now)
 
   var rng = random.new(2)
   for age in reverse 1..=sample_size {
+    invariant adds_only_samples(old db, db, now)
+
     (complaint_id, setup) = make_up_call(edit rng, ids)
     _ = db.add_call(Call { agent_id: none, logged_at: now - 97m * age, complaint_id, setup })
   }
@@ -73,10 +76,14 @@ fn remove_sample_calls(edit db: State) {
   }
 }
 
-spec fn adds_only_samples(before: State, after: State) -> Bool {
-  every number: Int {
+spec fn adds_only_samples(before: State, after: State, now: Moment) -> Bool {
+  before.last_number() <= after.last_number() and every number: Int {
     identical(after.calls.row(number), before.calls.row(number))
-      or (before.calls.row(number) is none and is_sample(after, number))
+      or (before.calls.row(number) is none
+        and before.last_number() < number <= after.last_number()
+        and after.calls.row(number) is some(call)
+        and call.agent_id is none
+        and call.logged_at <= now)
   }
 }
 
@@ -95,17 +102,37 @@ spec fn is_sample(db: State, number: Int) -> Bool {
 
 // Returns each entry's id, by its name.
 fn add_usual_lists(edit db: State) -> Map<Text, Int> {
+  claim adds_no_unknown(old db, db)
+
   var ids = Map<Text, Int>()
-  for name in usual_complaints { ids[name] = lists.add_entry(edit db, :complaints, name) }
+  for name in usual_complaints {
+    invariant adds_no_unknown(old db, db)
+
+    ids[name] = lists.add_entry(edit db, :complaints, name)
+  }
+
   for usual in usual_traits {
+    invariant adds_no_unknown(old db, db)
+
     trait_id = lists.add_entry(edit db, :traits, usual.name)
     ids[usual.name] = trait_id
     for name in usual.values {
+      invariant adds_no_unknown(old db, db)
+
       ids[name] = lists.add_entry(edit db, :values_of(trait_id), name)
     }
   }
 
   ids
+}
+
+spec fn adds_no_unknown(before: State, after: State) -> Bool {
+  every id: Int {
+    identical(after.entries.row(id), before.entries.row(id))
+      or (before.entries.row(id) is none
+        and after.entries.row(id) is some(entry)
+        and (entry.list is not :values_of(_) or unicode.name_key(entry.name) != "unknown"))
+  }
 }
 
 fn make_up_call(edit rng: random.Rng, ids: Map<Text, Int>) -> (Int, Setup) {

@@ -64,6 +64,9 @@ pub type State {
 
 pub State is store.Tables
 
+// The number of the newest call, even if that has been deleted.
+pub fn State.last_number(self) -> Int { @last_call_number }
+
 // People quote a call's number, so a deleted one's is never used again.
 pub fn State.add_call(edit self, call: Call) -> Int {
   @last_call_number += 1
@@ -111,6 +114,10 @@ pub State is saved_state.Stored {
     )
     proved require kept_entries
 
+    kept_unknown =
+      tx.keeps_rule("no value is called Unknown", rules.names_no_value_unknown(before, after))
+    proved require kept_unknown
+
     kept_calls = tx.keeps_rule(
       "people log, edit and delete only their own calls, and a lead the samples",
       rules.changes_only_own_calls(before, after, user_id, is_lead),
@@ -122,6 +129,16 @@ pub State is saved_state.Stored {
       rules.keeps_authors_and_times(before, after),
     )
     proved require kept_times
+
+    kept_dates = tx.keeps_rule(
+      "a call is dated when it's logged, and a sample call no later",
+      rules.dates_new_calls(before, after, tx.now),
+    )
+    proved require kept_dates
+
+    kept_numbers =
+      tx.keeps_rule("a call's number is never used again", rules.gives_fresh_numbers(before, after))
+    proved require kept_numbers
 
     kept_notes = tx.keeps_rule(
       "only a call's author can change its note",

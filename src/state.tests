@@ -2,7 +2,8 @@
 // would notice if a rule were weakened or removed.
 
 // Returns whether the rules let `user_id` make this edit, starting from a State in which Ann has
-// logged call 1, with a note. The entries from 20 up are retired, or belong to a retired trait.
+// logged call 1, with a note, and call 2 has been deleted. The entries from 20 up are retired, or
+// belong to a retired trait.
 fn is_allowed(user_id: Str, role: Int = 0, make_edit: fn(edit State)) -> Bool {
   var before = State {}
   before.entries.insert(1, Entry { list: :complaints, name: "Restarts" })
@@ -13,6 +14,7 @@ fn is_allowed(user_id: Str, role: Int = 0, make_edit: fn(edit State)) -> Bool {
   before.entries.insert(22, Entry { list: :traits, name: "Color", is_retired: true })
   before.entries.insert(23, Entry { list: :values_of(22), name: "White" })
   before.calls.insert(1, call_by("ann"))
+  before.last_call_number = 2
   before.notes.insert(1, Private("ann", "Ring back"))
   var after = copy before, tx = saved_state.fake_tx(user_id, Moment.epoch(), role)
   make_edit(edit after)
@@ -23,6 +25,8 @@ fn is_allowed(user_id: Str, role: Int = 0, make_edit: fn(edit State)) -> Bool {
 fn call_by(agent_id: Text?) -> Call {
   Call { agent_id, logged_at: Moment.epoch(), complaint_id: 1, setup: Setup() }
 }
+
+fn add(edit db: State, call: Call) { _ = db.add_call(call) }
 
 test "only a lead can set someone else's name" {
   expect is_allowed("ann", current => current.names.put("ann", "Ann"))
@@ -51,15 +55,26 @@ test "only a lead can add, rename or retire an entry" {
   expect not is_allowed("ann", db => db.entries.put(id, entry))
 }
 
+test "no value is added as Unknown or renamed to it, though a complaint or a trait may be" {
+  (rank, id) = (Role.lead.rank(), each(11, 12))
+  name: EntryName = each("Unknown", "UNKNOWN", " unknown ")
+  expect not is_allowed("lee", rank, db => db.entries.put(id, Entry { list: :values_of(10), name }))
+  expect is_allowed("lee", rank, db => {
+    db.entries.put(id, Entry { list: :values_of(10), name: "Unknown brand" })
+    db.entries.put(2, Entry { list: :complaints, name })
+    db.entries.put(3, Entry { list: :traits, name })
+  })
+}
+
 test "people log, edit and delete only their own calls, even if they're leads" {
-  expect is_allowed("ann", db => db.calls.put(2, call_by("ann")))
+  expect is_allowed("ann", db => add(edit db, call_by("ann")))
   expect is_allowed("ann", db => {
     db.calls.remove(1)
     db.notes.remove(1)
   })
 
   rank = each(0, Role.lead.rank())
-  expect not is_allowed("bo", rank, db => db.calls.put(2, call_by("ann")))
+  expect not is_allowed("bo", rank, db => add(edit db, call_by("ann")))
   expect not is_allowed("bo", rank, db => db.calls.put(1, call_by("bo")))
   expect not is_allowed("bo", rank, db => {
     _ = db.calls.update(1, call => { call.setup[10] = 11 })
@@ -80,9 +95,28 @@ test "a call keeps the time when it was logged" {
   }))
 }
 
+fn may_log_at(agent_id: Text?, logged_at: Moment) -> Bool {
+  is_allowed("lee", Role.lead.rank(), db => add(edit db, Call { ..call_by(agent_id), logged_at }))
+}
+
+test "a call is dated when it's logged, and only a sample call may be older" {
+  now = Moment.epoch()
+  expect may_log_at("lee", now) and not may_log_at("lee", each(now - 1ms, now + 1ms))
+  expect may_log_at(none, each(now - 24h, now)) and not may_log_at(none, now + 1ms)
+}
+
+test "a deleted call's number is never used again" {
+  expect is_allowed("ann", db => add(edit db, call_by("ann")))
+  expect not is_allowed("ann", db => db.calls.put(2, call_by("ann")))
+
+  // Either of these would let a later change use a number twice.
+  expect not is_allowed("ann", db => db.calls.put(3, call_by("ann")))
+  expect not is_allowed("ann", db => { db.last_call_number = 1 })
+}
+
 test "only a lead adds a sample call, and nobody passes their own off as one" {
-  expect is_allowed("lee", Role.lead.rank(), db => db.calls.put(2, call_by(none)))
-  expect not is_allowed("ann", db => db.calls.put(2, call_by(none)))
+  expect is_allowed("lee", Role.lead.rank(), db => add(edit db, call_by(none)))
+  expect not is_allowed("ann", db => add(edit db, call_by(none)))
   expect not is_allowed("ann", Role.lead.rank(), db => db.calls.put(1, call_by(none)))
 }
 
@@ -96,7 +130,8 @@ test "what's newly put on a call is on its list, and isn't retired" {
   expect may_answer(10, 11)
   expect not may_answer(10, each(1, 21, 23, 99)) and not may_answer(22, 23)
   wrong = Call { ..call_by("ann"), complaint_id: each(10, 20, 99) }
-  expect not is_allowed("ann", db => db.calls.put(each(1, 2), wrong))
+  expect not is_allowed("ann", db => db.calls.put(1, wrong))
+  expect not is_allowed("ann", db => add(edit db, wrong))
 }
 
 test "only a call's author can change its note, which is deleted with the call" {
