@@ -87,7 +87,21 @@ fn save_note(edit db: State, user: User, number: Int, note: NoteText) {
 }
 
 // A call may keep a value that it has `saved`, even if that has been retired since.
-fn setup_from(db: State, answers: [Answer], saved: Setup) -> Setup {
+pub fn setup_from(db: State, answers: [Answer], saved: Setup) -> Setup {
+  // It has each value that was given, and no other. So a trait that wasn't learned stays unknown.
+  claim if succeeds {
+    every answer in answers {
+      answer.value_id is none or result.get(answer.trait_id) == answer.value_id
+    }
+  }
+
+  claim if succeeds {
+    every trait_id, value_id in result {
+      answers.has(Answer { trait_id, value_id })
+        and (saved.get(trait_id) == value_id or db.offers_value(trait_id, value_id))
+    }
+  }
+
   var setup = Setup()
   for answer in answers {
     value_id = answer.value_id else continue
@@ -103,7 +117,7 @@ fn setup_from(db: State, answers: [Answer], saved: Setup) -> Setup {
   setup
 }
 
-fn check_offered(db: State, list: ListId, id: Int) {
+pub fn check_offered(db: State, list: ListId, id: Int) {
   if db.offers(list, id) { return }
   if db.entries.get(id) is some(entry) and entry.list == list {
     fail calls.invalid("“{entry.name}” has been retired. Change that answer, and save again.")

@@ -74,7 +74,7 @@ fn adds_only_offered(db: State, old_call: Call?, call: Call) -> Bool {
   (old_call?.complaint_id == call.complaint_id or db.offers(:complaints, call.complaint_id))
     and call.setup.all((trait_id, value_id) => {
       (old_call is some(earlier) and earlier.setup.get(trait_id) == value_id)
-        or (db.offers(:traits, trait_id) and db.offers(:values_of(trait_id), value_id))
+        or db.offers_value(trait_id, value_id)
     })
 }
 

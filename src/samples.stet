@@ -3,6 +3,7 @@ import calls
 import random
 import unicode
 import server/backend { Staff, Tx, User }
+import ./call_log { Answer }
 import ./lists
 import ./state { Call, Setup, State }
 
@@ -56,7 +57,10 @@ fn add_sample_calls(edit db: State, ids: Map<Text, Int>, now: Moment) {
   for age in reverse 1..=sample_size {
     invariant adds_only_samples(old db, db, now)
 
-    (complaint_id, setup) = make_up_call(edit rng, ids)
+    // These are checked just as an agent's are.
+    (complaint_id, answers) = make_up_call(edit rng, ids)
+    call_log.check_offered(db, :complaints, complaint_id)
+    setup = call_log.setup_from(db, answers, Setup())
     _ = db.add_call(Call { agent_id: none, logged_at: now - 97m * age, complaint_id, setup })
   }
 }
@@ -83,7 +87,9 @@ spec fn adds_only_samples(before: State, after: State, now: Moment) -> Bool {
         and before.last_number() < number <= after.last_number()
         and after.calls.row(number) is some(call)
         and call.agent_id is none
-        and call.logged_at <= now)
+        and call.logged_at <= now
+        and after.offers(:complaints, call.complaint_id)
+        and call.setup.all((trait_id, value_id) => after.offers_value(trait_id, value_id)))
   }
 }
 
@@ -135,16 +141,18 @@ spec fn adds_no_unknown(before: State, after: State) -> Bool {
   }
 }
 
-fn make_up_call(edit rng: random.Rng, ids: Map<Text, Int>) -> (Int, Setup) {
-  var home = List<Text>(), setup = Setup()
+fn make_up_call(edit rng: random.Rng, ids: Map<Text, Int>) -> (Int, List<Answer>) {
+  var home = List<Text>(), answers = List<Answer>()
   for usual in usual_traits {
     value = usual.values[pick(edit rng, usual.weights)]
     home.push(value)
-    if rng.chance(usual.known) { setup[id_of(ids, usual.name)] = id_of(ids, value) }
+    if rng.chance(usual.known) {
+      answers.push(Answer { trait_id: id_of(ids, usual.name), value_id: id_of(ids, value) })
+    }
   }
 
   complaint = usual_complaints[pick(edit rng, usual_complaints.map(it => likelihood(it, home)))]
-  (id_of(ids, complaint), setup)
+  (id_of(ids, complaint), answers)
 }
 
 // Two pairs and one single trait are planted here. The other complaints have no cause to find.

@@ -79,6 +79,10 @@ pub fn State.offers(self, list: ListId, id: Int) -> Bool {
   @entries.get(id) is some(entry) and entry.list == list and not entry.is_retired
 }
 
+pub fn State.offers_value(self, trait_id: Int, value_id: Int) -> Bool {
+  @offers(:traits, trait_id) and @offers(:values_of(trait_id), value_id)
+}
+
 pub const database = saved_state.Database<State>.new()
 
 // Users sign in with an email address that they've shown is theirs. Their session is in a cookie.
@@ -152,13 +156,16 @@ pub State is saved_state.Stored {
     )
     proved require kept_together
 
-    tx.guard_rule(
+    kept_choices = tx.keeps_rule(
       "what's newly put on a call is on its list, and isn't retired",
       rules.uses_only_offered_entries(before, after),
     )
-    tx.guard_rule(
+    proved require kept_choices
+
+    kept_names = tx.keeps_rule(
       "only a lead can set someone else's name",
       is_lead or rules.changes_only_own_name(before, after, user_id),
     )
+    proved require kept_names
   }
 }

@@ -66,6 +66,19 @@ test "no value is added as Unknown or renamed to it, though a complaint or a tra
   })
 }
 
+test "the table itself refuses a name that's already on a list, whatever its capitals" {
+  var db = State {}
+  db.entries.insert(1, Entry {
+    list: :values_of(10),
+    name: "Électric",
+    is_retired: each(false, true),
+  })
+
+  name: EntryName = each("Électric", "éLECTRIC")
+  expect db.entries.has_conflict(2, Entry { list: :values_of(10), name })
+  expect not db.entries.has_conflict(2, Entry { list: each(:values_of(20), :traits), name })
+}
+
 test "people log, edit and delete only their own calls, even if they're leads" {
   expect is_allowed("ann", db => add(edit db, call_by("ann")))
   expect is_allowed("ann", db => {
