@@ -8,6 +8,7 @@ import ./desk { add_lists, details }
 import ./main { play }
 import ./people { invited }
 import ./lists { entry_named }
+import ./samples
 
 // This fails if an agent can see or change what's another's, or use what's only for a lead. It
 // finds each export by itself. What the team is meant to share is listed here.
@@ -37,6 +38,8 @@ test "only a lead can tell what an agent's email address is" with scenarios {
       () => lead.post_call(Server.people.invite("Ann", "ann@example.com", :agent)),
       () => lead.post_call(Server.people.invite("Ann", "amy@example.com", :agent)),
     )
+
+    try_setting_up(bo)
   })
 }
 
@@ -50,7 +53,17 @@ test "an agent can't tell what's in another's note, or whether there is one" wit
       () => ann.post_call(Server.call_log.add(details(ann, "Restarts", [], note: "Okafor"))),
       () => ann.post_call(Server.call_log.add(details(ann, "Restarts", []))),
     )
+
+    try_setting_up(bo)
   })
+}
+
+// Setting up only works once, so two_worlds can't find a request for it by itself.
+fn try_setting_up(agent: TestClient) {
+  for with_calls in [false, true] {
+    expect agent.post_call(Server.samples.set_up(with_calls)).status() == 403
+    expect anonymous().post_call(Server.samples.set_up(with_calls)).status() == 401
+  }
 }
 
 fn play_with_lists(scene: fn()) {
@@ -70,6 +83,10 @@ fn set_up_users(name: Str) -> Customer {
   corrected = details(user, "No heat", ["4.1", "C wire"], note: "A new note by {name}")
   number = user.send(Server.call_log.add(logged))
   _ = user.send(Server.call_log.update(number, Edit.of(logged, corrected)))
+
+  // The test makes its request for a trait from the one for a complaint. A trait that was added
+  // here would give the second user's call more answers than the first's, which it doesn't allow.
+  _ = lead.send(Server.lists.add(:complaints, "Hums {number}"))
   _ = lead.send(Server.lists.add(:values_of(entry_named(lead, "Version").id), "5.{number}"))
   Customer {
     people: [user],
