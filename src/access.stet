@@ -41,9 +41,9 @@ pub fn own_call(db: State, user: User, number: Int) -> Call {
 
 // A note that the user may not read is none, just as if the call had no note.
 pub fn note(db: State, user: User, number: Int) -> NoteText? {
-  claim if result is not none {
-    roles.is_lead(user.role) or db.notes.row(number)?.owner == user.id
-  }
+  claim (result is not none)
+    == (db.notes.row(number) is some(saved)
+      and (roles.is_lead(user.role) or saved.owner == user.id))
 
   stored = try db.notes.get(number)
   reader = private_rows.read_as(if roles.is_lead(user.role) { stored.owner } else { user.id })

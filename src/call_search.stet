@@ -25,11 +25,17 @@ pub CallRow is fields.Fields
 
 export query list(user: User, db: State, now: Now, query: Query) -> ServerPage<CallRow> {
   wanted = Wanted.read(db, query)
-  var found = access.calls_in(db, user, wanted.period, now)
-  found.retain(
-    ((number, call)) => wanted.allows(call) and has_words(db, user, number, call, wanted.words)
-  )
+  var found = wanted.allowed(access.calls_in(db, user, wanted.period, now))
+  if not wanted.words.is_empty() {
+    // The notes are fetched apart from the search, so that privacy.stet can follow them.
+    notes = found.map(((number, _)) => access.note(db, user, number) else "")
+    found = with_words(db, found, notes, wanted.words)
+  }
 
+  sorted_page(db, found, query)
+}
+
+fn sorted_page(db: State, take found: List<(Int, Call)>, query: Query) -> ServerPage<CallRow> {
   order = query.order("-number")
   match order.field {
     "complaint" =>
@@ -89,6 +95,11 @@ fn Wanted.read(db: State, query: Query) -> Wanted {
   }
 }
 
+fn Wanted.allowed(self, take logged: List<(Int, Call)>) -> List<(Int, Call)> {
+  logged.retain(((_, call)) => @allows(call))
+  logged
+}
+
 fn Wanted.allows(self, call: Call) -> Bool {
   passes(@complaints, call.complaint_id)
     and (@agents.is_empty() or @agents.any(id => call.agent_id == id))
@@ -101,11 +112,23 @@ fn passes(ticked: [Text], entry_id: Int?) -> Bool {
   ticked.has("{id}")
 }
 
-fn has_words(db: State, user: User, number: Int, call: Call, words: [Text]) -> Bool {
-  if words.is_empty() { return true }
-  shown = row(db, number, call)
+// `notes` has each call's note, or "" if the user can't see one.
+fn with_words(
+  db: State,
+  take found: List<(Int, Call)>,
+  notes: [Text],
+  words: [Text],
+) -> List<(Int, Call)> {
+  var kept = List<(Int, Call)>()
+  for at, (number, call) in take found {
+    if has_words(row(db, number, call), notes[at], words) { kept.push((number, call)) }
+  }
+
+  kept
+}
+
+fn has_words(shown: CallRow, note: Str, words: [Text]) -> Bool {
   values = shown.values.map(it => it.name).join(" ")
-  note = access.note(db, user, number) else ""
-  text = text_search.fold("{number} {shown.complaint} {shown.agent} {values} {note}")
+  text = text_search.fold("{shown.number} {shown.complaint} {shown.agent} {values} {note}")
   words.all(word => text.contains(word))
 }
