@@ -12,18 +12,48 @@ pub data Single { condition: Condition, contrast: Contrast }
 // Returns the values under which the complaint has a raised share, in no useful order.
 pub fn listed_singles(calls: [Observation], trait_ids: [Int]) -> List<Single> {
   claim every single in result {
-    compares_one(counts_of(single.contrast), calls, single.condition)
-      and stands_out(single.contrast)
+    trait_ids.has(single.condition.trait_id) and is_due(single, calls)
   }
 
+  claim every single: Single {
+    if trait_ids.has(single.condition.trait_id) and is_due(single, calls) { result.has(single) }
+  }
+
+  trait_ids.flat_map(trait_id => listed_values_of(calls, trait_id))
+}
+
+fn listed_values_of(calls: [Observation], trait_id: Int) -> List<Single> {
+  claim every single in result {
+    single.condition.trait_id == trait_id and is_due(single, calls)
+  }
+
+  claim every single: Single {
+    if single.condition.trait_id == trait_id and is_due(single, calls) { result.has(single) }
+  }
+
+  counts = count_one(calls, trait_id)
   var listed = List<Single>()
-  for trait_id in trait_ids {
-    counts = count_one(calls, trait_id)
-    for value_id, _ in counts.by_key {
-      contrast = counts.contrast(value_id)
-      if contrast.has_enough_calls() and contrast.is_raised() {
-        listed.push(Single { condition: Condition { trait_id, value_id }, contrast })
+  for value_id, _ in counts.by_key {
+    invariant every single in listed {
+      single.condition.trait_id == trait_id and is_due(single, calls)
+    }
+
+    invariant every single: Single {
+      if single.condition.trait_id == trait_id and is_due(single, calls) {
+        listed.has(single) or _rest.has(single.condition.value_id)
       }
+    }
+
+    contrast = counts.contrast(value_id)
+    prove compares_one(counts_of(contrast), calls, Condition(trait_id, value_id))
+    prove every single: Single {
+      if single.condition == Condition(trait_id, value_id) and is_due(single, calls) {
+        single.contrast == contrast
+      }
+    }
+
+    if contrast.has_enough_calls() and contrast.is_raised() {
+      listed.push(Single { condition: Condition { trait_id, value_id }, contrast })
     }
   }
 
@@ -32,18 +62,48 @@ pub fn listed_singles(calls: [Observation], trait_ids: [Int]) -> List<Single> {
 
 // Returns the pairs of values that beat each of their halves, in no useful order.
 pub fn listed_pairs(calls: [Observation], trait_ids: [Int]) -> List<Pair> {
-  claim every pair in result { is_counted_from(pair, calls) and deserves_listing(pair) }
+  claim every pair in result { crosses_two_of(pair, trait_ids) and is_due_pair(pair, calls) }
+
+  claim every pair: Pair {
+    if crosses_two_of(pair, trait_ids) and is_due_pair(pair, calls) { result.has(pair) }
+  }
 
   alone = trait_ids.map(id => count_one(calls, id))
   var listed = List<Pair>()
   for first in 0..trait_ids.size {
+    invariant every pair in listed { crosses_two_of(pair, trait_ids) and is_due_pair(pair, calls) }
+    invariant every i in 0..first {
+      every j in i + 1..trait_ids.size { has_all_due(listed, calls, trait_ids[i], trait_ids[j]) }
+    }
+
     for second in first + 1..trait_ids.size {
+      invariant every pair in listed {
+        crosses_two_of(pair, trait_ids) and is_due_pair(pair, calls)
+      }
+
+      invariant every i in 0..first {
+        every j in i + 1..trait_ids.size { has_all_due(listed, calls, trait_ids[i], trait_ids[j]) }
+      }
+
+      invariant every j in first + 1..second {
+        has_all_due(listed, calls, trait_ids[first], trait_ids[j])
+      }
+
       pairs = pair_up(calls, trait_ids[first], alone[first], trait_ids[second], alone[second])
-      listed.extend(pairs.filter(pair => is_listed(pair)))
+      listed.extend(only_listed(pairs))
     }
   }
 
   listed
+}
+
+fn only_listed(pairs: [Pair]) -> List<Pair> {
+  claim every pair in result { pairs.has(pair) and deserves_listing(pair) }
+  claim every pair in pairs {
+    if deserves_listing(pair) { result.has(pair) }
+  }
+
+  pairs.filter(pair => is_listed(pair))
 }
 
 fn is_listed(pair: Pair) -> Bool {
@@ -59,7 +119,10 @@ fn is_listed(pair: Pair) -> Bool {
 
 // Returns each pair of these two traits' values that some call has.
 pub fn pairs_of(calls: [Observation], first_id: Int, second_id: Int) -> List<Pair> {
-  claim every pair in result { is_counted_from(pair, calls) }
+  claim every pair in result { is_seen(pair, calls, first_id, second_id) }
+  claim every pair: Pair {
+    if is_seen(pair, calls, first_id, second_id) { result.has(pair) }
+  }
 
   pair_up(calls, first_id, count_one(calls, first_id), second_id, count_one(calls, second_id))
 }
@@ -73,11 +136,25 @@ fn pair_up(
   second: Groups<Int>,
 ) -> List<Pair> {
   proved require groups_alone(first, calls, first_id) and groups_alone(second, calls, second_id)
-  claim every pair in result { is_counted_from(pair, calls) }
+  claim every pair in result { is_seen(pair, calls, first_id, second_id) }
+  claim every pair: Pair {
+    if is_seen(pair, calls, first_id, second_id) { result.has(pair) }
+  }
 
   same_calls = count_two(calls, first_id, second_id)
   var pairs = List<Pair>()
+  prove every pair: Pair {
+    if is_seen(pair, calls, first_id, second_id) { same_calls.by_both.by_key.has(pair.value_ids()) }
+  }
+
   for values, _ in same_calls.by_both.by_key {
+    invariant every pair in pairs { is_seen(pair, calls, first_id, second_id) }
+    invariant every pair: Pair {
+      if is_seen(pair, calls, first_id, second_id) {
+        pairs.has(pair) or _rest.has(pair.value_ids())
+      }
+    }
+
     found = Pair {
       first: Half {
         condition: Condition(first_id, values.0),
@@ -90,6 +167,13 @@ fn pair_up(
         on_same_calls: same_calls.by_second.contrast(values.1),
       },
       together: same_calls.by_both.contrast(values),
+    }
+
+    prove is_seen(found, calls, first_id, second_id)
+    prove every pair: Pair {
+      if is_seen(pair, calls, first_id, second_id) and pair.value_ids() == values { pair == found }
+    } by {
+      counts_one_way(pair, found, calls)
     }
 
     pairs.push(found)
@@ -137,6 +221,7 @@ fn count_two(calls: [Observation], first_id: Int, second_id: Int) -> TwoTraits {
   claim groups_by_half(result.by_first, calls, first_id, second_id)
   claim groups_by_half(result.by_second, calls, second_id, first_id)
   claim groups_by_both(result.by_both, calls, first_id, second_id)
+  claim every _, tally in result.by_both.by_key { tally.calls > 0 }
 
   var counts = TwoTraits {}
   for at, call in calls {

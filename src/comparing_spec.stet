@@ -107,6 +107,8 @@ spec fn groups_by_both(
 }
 
 spec fn is_counted_from(pair: Pair, calls: [Observation]) -> Bool {
+  opaque
+
   Pair { first, second, together } = pair
   compares_both(counts_of(together), calls, first.condition, second.condition)
     and compares_one(counts_of(first.alone), calls, first.condition)
@@ -152,12 +154,55 @@ spec fn outdoes(one: Contrast, other: Contrast) -> Bool {
 }
 
 spec fn deserves_listing(pair: Pair) -> Bool {
+  opaque
+
+  claim if result { pair.together.inside.calls > 0 }
+
   Pair { first, second, together } = pair
   stands_out(together)
     and outdoes(together, first.alone)
     and outdoes(together, second.alone)
     and outdoes(together, first.on_same_calls)
     and outdoes(together, second.on_same_calls)
+}
+
+spec fn is_due(single: Single, calls: [Observation]) -> Bool {
+  compares_one(counts_of(single.contrast), calls, single.condition) and stands_out(single.contrast)
+}
+
+spec fn is_due_pair(pair: Pair, calls: [Observation]) -> Bool {
+  is_counted_from(pair, calls) and deserves_listing(pair)
+}
+
+spec fn has_all_due(listed: [Pair], calls: [Observation], first_id: Int, second_id: Int) -> Bool {
+  every pair: Pair {
+    if crosses(pair, first_id, second_id) and is_due_pair(pair, calls) { listed.has(pair) }
+  }
+}
+
+proof fn counts_one_way(one: Pair, other: Pair, calls: [Observation]) {
+  require is_counted_from(one, calls) and is_counted_from(other, calls)
+  require one.first.condition == other.first.condition
+    and one.second.condition == other.second.condition
+  claim one == other
+}
+
+spec fn crosses(pair: Pair, first_id: Int, second_id: Int) -> Bool {
+  pair.first.condition.trait_id == first_id and pair.second.condition.trait_id == second_id
+}
+
+// The earlier trait in the list comes first in the pair.
+spec fn crosses_two_of(pair: Pair, trait_ids: [Int]) -> Bool {
+  any first in 0..trait_ids.size {
+    any second in first + 1..trait_ids.size { crosses(pair, trait_ids[first], trait_ids[second]) }
+  }
+}
+
+// Whether it's a rightly counted pair of these two traits' values, which some call has.
+spec fn is_seen(pair: Pair, calls: [Observation], first_id: Int, second_id: Int) -> Bool {
+  crosses(pair, first_id, second_id)
+    and is_counted_from(pair, calls)
+    and pair.together.inside.calls > 0
 }
 
 proof fn beating_is_outdoing(one: Contrast, other: Contrast) {
