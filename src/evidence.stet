@@ -23,8 +23,10 @@ fn against_half(pair: Pair, half: Half) -> Contrast {
 
 // To be strong, it has to pass a 5% test that allows for all the comparisons, by Bonferroni's rule.
 fn rate(probability: F64, comparison_count: Int) -> Evidence {
-  if probability * F64(comparison_count) <= 0.05 { return :strong }
-  if probability <= 0.01 { :possible } else { :weak }
+  // A chance that's exactly on a threshold passes, even if it has been rounded up.
+  least = probability * (1.0 - 1e-12)
+  if least * F64(comparison_count) <= 0.05 { return :strong }
+  if least <= 0.01 { :possible } else { :weak }
 }
 
 // The probability that at least this many hits would fall inside if they were dealt out at random,
