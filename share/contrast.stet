@@ -15,11 +15,6 @@ pub fn Tally.without(self, part: Tally) -> Tally {
   Tally { calls: @calls - part.calls, hits: @hits - part.hits }
 }
 
-// From 0 to 1. This is for drawing and ordering, and isn't exact enough to decide what's listed.
-pub fn Tally.share(self) -> F64 {
-  if @calls == 0 { 0.0 } else { F64(@hits) / F64(@calls) }
-}
-
 // `inside` is the calls that have some value, or pair of values, and `outside` is those that are
 // known not to.
 pub data Contrast { inside: Tally, outside: Tally }
@@ -28,14 +23,15 @@ pub fn Contrast.has_enough_calls(self) -> Bool {
   @inside.calls >= least_calls and @outside.calls >= least_calls
 }
 
-pub fn Contrast.gap(self) -> F64 { @inside.share() - @outside.share() }
-
 pub fn Contrast.is_raised(self) -> Bool { has_higher_share(@inside, @outside) }
 
 // Whether this has both a higher share than `other`, and a wider gap.
 pub fn Contrast.beats(self, other: Contrast) -> Bool {
-  has_higher_share(@inside, other.inside)
-    and @gap_numerator() * other.gap_denominator() > other.gap_numerator() * @gap_denominator()
+  has_higher_share(@inside, other.inside) and @has_wider_gap(other)
+}
+
+pub fn Contrast.has_wider_gap(self, other: Contrast) -> Bool {
+  @gap_numerator() * other.gap_denominator() > other.gap_numerator() * @gap_denominator()
 }
 
 // Fractions are compared by multiplying across, so that rounding never breaks a tie.

@@ -61,7 +61,7 @@ test "each side needs five calls" {
 }
 
 // ## A slow model
-// The proofs say that all that's listed deserves to be. This tests that nothing is missed.
+// This is a second reading of the brief, beside the one in comparing_spec.stet.
 
 fn slow_contrast(calls: [Observation], known: [Condition], wanted: [Condition]) -> Contrast {
   counted = calls.filter(call => known.all(it => call.setup.has(it.trait_id)))
@@ -75,8 +75,14 @@ fn slow_contrast(calls: [Observation], known: [Condition], wanted: [Condition]) 
   )
 }
 
+fn slow_share(tally: Tally) -> F64 { F64(tally.hits) / F64(max(1, tally.calls)) }
+
 fn slow_gap(contrast: Contrast) -> F64 {
-  if contrast.outside.calls == 0 { 0.0 } else { contrast.inside.share() - contrast.outside.share() }
+  if contrast.outside.calls == 0 {
+    0.0
+  } else {
+    slow_share(contrast.inside) - slow_share(contrast.outside)
+  }
 }
 
 // With 100 calls or fewer, two gaps that differ do so by far more than this.
@@ -92,7 +98,7 @@ fn slow_is_listed(calls: [Observation], both: [Condition]) -> Bool {
     + both.map(it => slow_contrast(calls, both, [it]))
   slow_stands_out(together) and rivals.all(rival => {
     slow_gap(together) > slow_gap(rival) + rounding
-      and together.inside.share() > rival.inside.share() + rounding
+      and slow_share(together.inside) > slow_share(rival.inside) + rounding
   })
 }
 

@@ -135,7 +135,7 @@ fn pair_findings(observations: [Observation], traits: [Trait]) -> List<Finding> 
 // Evidence comes before the gap, since the widest gaps tend to be those of the smallest groups.
 fn strongest_first(findings: [Finding]) -> List<Finding> {
   var ordered = findings.sorted_by(it => it.conditions.map(condition => condition.value_id))
-  ordered.sort_with((one, other) => one.contrast.gap() > other.contrast.gap())
+  ordered.sort_with((one, other) => one.contrast.has_wider_gap(other.contrast))
   ordered.sort_by(it => Int(it.evidence))
   ordered
 }

@@ -132,6 +132,12 @@ test "the surest findings come first, and then the widest gaps" {
   expect strongest_first(unordered).map(it => it.conditions[0].value_id) == [4, 2, 3, 1]
 }
 
+test "equal gaps are in the order of their values, however they'd be rounded" {
+  var first = rated(1, 7, :weak)
+  first.contrast.outside.hits = 4
+  expect strongest_first([rated(2, 3, :weak), first]).map(it => it.conditions[0].value_id) == [1, 2]
+}
+
 test "on pure noise, at most one desk in 20 is shown strong evidence" {
   traits = List.filled_by(4, id => {
     values = List.filled_by(3, i => Choice { id: id * 3 + i, name: "Value", is_retired: false })

@@ -22,6 +22,8 @@ fn is_allowed(user_id: Str, role: Int = 0, make_edit: fn(edit State)) -> Bool {
   tx.broken_rule is none  // It's an Error, whose text() is the rule's message, or else its name.
 }
 
+pub fn empty() -> State { State {} }
+
 fn call_by(agent_id: Text?) -> Call {
   Call { agent_id, logged_at: Moment.epoch(), complaint_id: 1, setup: Setup() }
 }

@@ -1,0 +1,306 @@
+// Draws a desk's lists and calls, and compares all that the page is sent about them with a slow
+// model of NOTES.md. The model reads its own plain lists, and calls none of the code that it
+// checks.
+import calls { CallError }
+import random
+import server/backend { Now, fake_user }
+import ../share/catalog { Choice, EntryName, Trait }
+import ../share/contrast { Condition, Contrast, Half, Pair, Tally }
+import ../share/period { Period }
+import ./crossing { Cell }
+import ./evidence { Evidence, most_modeled_calls, slow_rating }
+import ./findings { ComplaintCount, Finding, Pattern, Report }
+import ./lists
+import ./state { Call, ListId, Setup, State }
+
+const now: Now = Moment.epoch() + 24h * 365
+
+data Desk { complaints: List<Choice>, traits: List<Trait>, calls: List<Call> }
+
+// ## Drawing a desk
+
+fn draw_entry(edit rng: random.Rng, edit db: State, list: ListId) -> Choice {
+  name = EntryName.of("Entry {db.entries.size()}") else panic("it's short")
+  (id, is_retired) = (lists.add_entry(edit db, list, name), rng.chance(0.2))
+  _ = db.entries.update(id, entry => { entry.is_retired = is_retired })
+  Choice { id, name, is_retired }
+}
+
+fn draw_traits(edit rng: random.Rng, edit db: State) -> List<Trait> {
+  entries = List.filled_by(1 + rng.below(5), _ => draw_entry(edit rng, edit db, :traits))
+  var traits =
+    entries.map(it => Trait { id: it.id, name: it.name, is_retired: it.is_retired, values: [] })
+
+  // The values are added in no order, and a trait may have none.
+  for _ in 0..traits.size * 5 / 2 {
+    edit listed = traits[rng.below(traits.size)]
+    listed.values.push(draw_entry(edit rng, edit db, :values_of(listed.id)))
+  }
+
+  traits
+}
+
+fn draw_setup(edit rng: random.Rng, traits: [Trait], known: F64) -> Setup {
+  var setup = Setup()
+  for listed in traits {
+    value = rng.choice(listed.values) else continue
+    if rng.chance(known) { setup[listed.id] = value.id }
+  }
+
+  setup
+}
+
+// Most calls are recent, and the others are at the very edge of a period. A call is in the future
+// if the server's clock has been set back.
+fn draw_time(edit rng: random.Rng) -> Moment {
+  if rng.chance(0.7) { return now - 1h * rng.below(100) }
+  now - 24h * [0, 7, 30, 90][rng.below(4)] + 1ms * (rng.below(3) - 1)
+}
+
+// The first complaint is given a cause, of one value or two, so that some findings are strong.
+fn draw_desk(seed: u32, edit db: State) -> Desk {
+  var rng = random.new(seed)
+  complaints = List.filled_by(2 + rng.below(2), _ => draw_entry(edit rng, edit db, :complaints))
+  traits = draw_traits(edit rng, edit db)
+  cause = draw_setup(edit rng, rng.sample(traits, min(2, traits.size)), 0.9)
+  known = [0.6, 0.9, 1.0][rng.below(3)]
+  calls = List.filled_by(min(rng.below(250), most_modeled_calls), _ => {
+    setup = draw_setup(edit rng, traits, known)
+    is_caused = cause.all((id, value_id) => setup.get(id) == value_id) and rng.chance(0.9)
+    at = if is_caused or rng.chance(0.1) { 0 } else { 1 + rng.below(complaints.size - 1) }
+    agent_id: Text? = if rng.chance(0.2) { none } else { "agent {rng.below(2)}" }
+    Call { agent_id, logged_at: draw_time(edit rng), complaint_id: complaints[at].id, setup }
+  })
+
+  for call in calls { _ = db.add_call(call) }
+  Desk { complaints, traits, calls }
+}
+
+// ## The model
+
+table days_in(period: Period) -> Int {
+  :week    => 7
+  :month   => 30
+  :quarter => 90
+  :ever    => 10_000
+}
+
+// The calls of one period, as they bear on one complaint.
+data Study { calls: List<Call>, complaint_id: Int, conditions: List<Condition> }
+
+fn Desk.study(self, complaint_id: Int, period: Period) -> Study {
+  Study {
+    calls: @calls.filter(it => it.logged_at >= now - 24h * days_in(period)),
+    complaint_id,
+    conditions: @traits.filter(it => not it.is_retired).flat_map(conditions_of),
+  }
+}
+
+fn conditions_of(listed: Trait) -> List<Condition> {
+  listed.values.map(it => Condition { trait_id: listed.id, value_id: it.id })
+}
+
+fn meets(call: Call, conditions: [Condition]) -> Bool {
+  conditions.all(it => call.setup.get(it.trait_id) == it.value_id)
+}
+
+fn Study.tally(self, is_counted: fn(Call) -> Bool) -> Tally {
+  Tally {
+    calls: @calls.count(it => is_counted(it)),
+    hits: @calls.count(it => is_counted(it) and it.complaint_id == @complaint_id),
+  }
+}
+
+fn Study.contrast(self, known: [Condition], wanted: [Condition]) -> Contrast {
+  Contrast {
+    inside: @tally(call => knows(call, known) and meets(call, wanted)),
+    outside: @tally(call => knows(call, known) and not meets(call, wanted)),
+  }
+}
+
+fn knows(call: Call, conditions: [Condition]) -> Bool {
+  conditions.all(it => call.setup.has(it.trait_id))
+}
+
+fn Study.all_pairs(self) -> List<(Condition, Condition)> {
+  @conditions.flat_map(first => {
+    @conditions.filter(it => it.trait_id > first.trait_id).map(second => (first, second))
+  })
+}
+
+fn Study.comparison_count(self) -> Int { @conditions.size + @all_pairs().size }
+
+fn Study.cell(self, first: Condition, second: Condition) -> Cell {
+  both = [first, second]
+  halves = both.map(it => Half {
+    condition: it,
+    alone: @contrast([it], [it]),
+    on_same_calls: @contrast(both, [it]),
+  })
+
+  // A pair is as sure as the weakest of its leads: over the rest, and over each value without the
+  // other.
+  together = @contrast(both, both)
+  var rivals =
+    both.map(half => @tally(it => knows(it, both) and meets(it, [half]) and not meets(it, both)))
+  rivals.push(together.outside)
+  count = @comparison_count()
+  ratings = rivals.map(outside => slow_rating(Contrast { inside: together.inside, outside }, count))
+  Cell {
+    pair: Pair { first: halves[0], second: halves[1], together },
+    evidence: ratings.max_by(rank) else panic("there are three"),
+  }
+}
+
+table rank(rating: Evidence) -> Int {
+  :strong   => 0
+  :possible => 1
+  :weak     => 2
+}
+
+// Shares and gaps are in whole parts of 10^15. That's fine enough to tell any two apart, and
+// each is rounded only once, so two that are equal stay equal.
+const whole = 1_000_000_000_000_000
+
+fn share(tally: Tally) -> i128 { i128(tally.hits) * whole / i128(max(1, tally.calls)) }
+
+fn gap(contrast: Contrast) -> i128 {
+  Contrast { inside, outside } = contrast
+  if inside.calls == 0 or outside.calls == 0 { return 0 }
+  i128(inside.hits * outside.calls - outside.hits * inside.calls) * whole
+    / i128(inside.calls * outside.calls)
+}
+
+fn stands_out(contrast: Contrast) -> Bool {
+  min(contrast.inside.calls, contrast.outside.calls) >= 5 and gap(contrast) > 0
+}
+
+fn Study.singles(self) -> List<Finding> {
+  in_order(@conditions.filter_map(condition => {
+    contrast = @contrast([condition], [condition])
+    if not stands_out(contrast) { return none }
+    Finding {
+      conditions: [condition],
+      contrast,
+      evidence: slow_rating(contrast, @comparison_count()),
+    }
+  }))
+}
+
+fn Study.pairs(self) -> List<Finding> {
+  in_order(@all_pairs().filter_map(((one, other)) => {
+    cell = @cell(one, other)
+    Pair { first, second, together } = cell.pair
+    beats_each = [first.alone, first.on_same_calls, second.alone, second.on_same_calls].all(
+      it => share(together.inside) > share(it.inside) and gap(together) > gap(it)
+    )
+    if not (stands_out(together) and beats_each) { return none }
+    Finding {
+      conditions: [one, other],
+      contrast: together,
+      evidence: cell.evidence,
+      halves: [first, second],
+    }
+  }))
+}
+
+fn in_order(found: [Finding]) -> List<Finding> {
+  found.sorted_by(
+    it => (rank(it.evidence), -gap(it.contrast), it.conditions.map(part => part.value_id))
+  )
+}
+
+fn Desk.report(self, chosen: Choice, period: Period) -> Report {
+  study = @study(chosen.id, period)
+  (pairs, singles) = (study.pairs(), study.singles())
+  complaints = @complaints.map(complaint => ComplaintCount {
+    complaint,
+    calls: study.calls.count(it => it.complaint_id == complaint.id),
+  })
+
+  Report {
+    complaints: complaints.filter(it => not (it.complaint.is_retired and it.calls == 0)),
+    chosen,
+    overall: study.tally(_ => true),
+    comparison_count: study.comparison_count(),
+    headline: in_order((pairs + singles).filter(it => it.evidence != :weak)).first_where(_ => true),
+    pairs,
+    singles,
+  }
+}
+
+// ## The tests
+
+test "a report is what the model makes of the same calls" (seed: u32) {
+  var db = state.empty()
+  desk = draw_desk(seed, edit db)
+  for period in Period.all {
+    for complaint in desk.complaints {
+      expect findings.report(fake_user("agent 0"), db, now, complaint.id, period)
+        == desk.report(complaint, period)
+    }
+  }
+
+  expect findings.report(fake_user("agent 0"), db, now, none, :ever)?.chosen
+    == desk.complaints.first_where(it => not it.is_retired)
+  expect findings.report(fake_user("agent 0"), db, now, desk.traits[0].id, :ever) fails CallError(e)
+    and e.kind is :not_found
+}
+
+test "a call fits the pattern that the model finds for it" (seed: u32) {
+  var db = state.empty()
+  desk = draw_desk(seed, edit db)
+  for complaint in desk.complaints {
+    report = desk.report(complaint, :ever)
+    strong = in_order(report.pairs + report.singles).filter(it => it.evidence == :strong)
+    known = strong.filter(found => {
+      found.conditions.size == 2
+        or not strong.any(it => it.conditions.size == 2 and it.conditions.has(found.conditions[0]))
+    })
+
+    for at, call in desk.calls[..min(20, desk.calls.size)] {
+      if call.complaint_id != complaint.id { continue }
+      fitting = known.first_where(it => meets(call, it.conditions))
+      expect findings.pattern_of(fake_user("agent 0"), db, now, at + 1)
+        == fitting.map(finding => Pattern { complaint_id: complaint.id, finding })
+    }
+  }
+}
+
+fn expect_grids(desk: Desk, db: State, complaint: Choice, period: Period) {
+  (study, active) = (desk.study(complaint.id, period), desk.traits.filter(it => not it.is_retired))
+  for asked_rows in desk.traits {
+    for asked_columns in desk.traits {
+      found = crossing.grid(
+        fake_user("agent 0"),
+        db,
+        now,
+        complaint.id,
+        asked_rows.id,
+        asked_columns.id,
+        period,
+      )
+      expect (found is none) == (active.size < 2)
+      grid = found else continue
+      rows = if asked_rows.is_retired { active[0] } else { asked_rows }
+      free = active.filter(it => it != rows)
+      columns = if free.has(asked_columns) { asked_columns } else { free[0] }
+      expect (grid.complaint, grid.rows, grid.columns) == (complaint, rows, columns)
+
+      cells =
+        conditions_of(rows).flat_map(row => conditions_of(columns).map(it => study.cell(row, it)))
+      expect grid.cells.sorted_by(
+        it => (it.pair.first.condition.value_id, it.pair.second.condition.value_id)
+      ) == cells.filter(it => it.pair.together.inside.calls > 0)
+      expect grid.left_out
+        == study.calls.count(it => not (it.setup.has(rows.id) and it.setup.has(columns.id)))
+    }
+  }
+}
+
+test "a grid has the model's square for each pair that some call has" (seed: u32, period: Period) {
+  var db = state.empty()
+  desk = draw_desk(seed, edit db)
+  expect_grids(desk, db, desk.complaints[0], :ever)
+  expect_grids(desk, db, desk.complaints[1], period)
+}
