@@ -21,7 +21,7 @@ data Desk { complaints: List<Choice>, traits: List<Trait>, calls: List<Call> }
 
 fn draw_entry(edit rng: random.Rng, edit db: State, list: ListId) -> Choice {
   name = EntryName.of("Entry {db.entries.size()}") else panic("it's short")
-  (id, is_retired) = (lists.add_entry(edit db, list, name), rng.chance(0.2))
+  (id, is_retired) = (lists.add_entry(edit db, list, name), rng.chance(0.15))
   _ = db.entries.update(id, entry => { entry.is_retired = is_retired })
   Choice { id, name, is_retired }
 }
@@ -31,9 +31,15 @@ fn draw_traits(edit rng: random.Rng, edit db: State) -> List<Trait> {
   var traits =
     entries.map(it => Trait { id: it.id, name: it.name, is_retired: it.is_retired, values: [] })
 
-  // The values are added in no order, and a trait may have none.
-  for _ in 0..traits.size * 5 / 2 {
-    edit listed = traits[rng.below(traits.size)]
+  // The values are added in no order. Most traits have two, so that a pair has calls enough.
+  var owners = List<Int>()
+  for at in 0..traits.size {
+    owners.grow_by(if rng.chance(0.7) { 2 } else { rng.below(5) }, at)
+  }
+
+  rng.shuffle(edit owners)
+  for at in owners {
+    edit listed = traits[at]
     listed.values.push(draw_entry(edit rng, edit db, :values_of(listed.id)))
   }
 
@@ -63,17 +69,18 @@ fn draw_desk(seed: u32, edit db: State) -> Desk {
   complaints = List.filled_by(2 + rng.below(2), _ => draw_entry(edit rng, edit db, :complaints))
   traits = draw_traits(edit rng, edit db)
   cause = draw_setup(edit rng, rng.sample(traits, min(2, traits.size)), 0.9)
-  known = [0.6, 0.9, 1.0][rng.below(3)]
+  (known, strength) = ([0.7, 0.9, 1.0][rng.below(3)], 0.4 + rng.float() * 0.6)
   calls = List.filled_by(min(rng.below(250), most_modeled_calls), _ => {
     setup = draw_setup(edit rng, traits, known)
-    is_caused = cause.all((id, value_id) => setup.get(id) == value_id) and rng.chance(0.9)
+    is_caused = cause.all((id, value_id) => setup.get(id) == value_id) and rng.chance(strength)
     at = if is_caused or rng.chance(0.1) { 0 } else { 1 + rng.below(complaints.size - 1) }
     agent_id: Text? = if rng.chance(0.2) { none } else { "agent {rng.below(2)}" }
     Call { agent_id, logged_at: draw_time(edit rng), complaint_id: complaints[at].id, setup }
   })
 
   for call in calls { _ = db.add_call(call) }
-  Desk { complaints, traits, calls }
+  unheard_of = draw_entry(edit rng, edit db, :complaints)
+  Desk { complaints: complaints + [unheard_of], traits, calls }
 }
 
 // ## The model
@@ -303,4 +310,21 @@ test "a grid has the model's square for each pair that some call has" (seed: u32
   desk = draw_desk(seed, edit db)
   expect_grids(desk, db, desk.complaints[0], :ever)
   expect_grids(desk, db, desk.complaints[1], period)
+}
+
+// The tests above would show little if the desks had nothing to find.
+test "the drawn desks have pairs and singles of every rating" {
+  var pairs = List<Finding>(), singles = List<Finding>()
+  for seed in 0..500 {
+    var db = state.empty()
+    desk = draw_desk(u32(seed), edit db)
+    report = desk.report(desk.complaints[0], :ever)
+    pairs.extend(report.pairs)
+    singles.extend(report.singles)
+  }
+
+  for rating in Evidence.all {
+    expect pairs.count(it => it.evidence == rating) >= 5
+    expect singles.count(it => it.evidence == rating) >= 5
+  }
 }
