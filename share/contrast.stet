@@ -27,11 +27,7 @@ pub fn Contrast.is_raised(self) -> Bool { has_higher_share(@inside, @outside) }
 
 // Whether this has both a higher share than `other`, and a wider gap.
 pub fn Contrast.beats(self, other: Contrast) -> Bool {
-  has_higher_share(@inside, other.inside) and @has_wider_gap(other)
-}
-
-pub fn Contrast.has_wider_gap(self, other: Contrast) -> Bool {
-  @gap_numerator() * other.gap_denominator() > other.gap_numerator() * @gap_denominator()
+  has_higher_share(@inside, other.inside) and @gap().is_wider_than(other.gap())
 }
 
 // Fractions are compared by multiplying across, so that rounding never breaks a tie.
@@ -39,12 +35,20 @@ fn has_higher_share(one: Tally, other: Tally) -> Bool {
   one.hits * other.calls > other.hits * one.calls
 }
 
-fn Contrast.gap_numerator(self) -> i128 {
-  i128(@inside.hits * @outside.calls - @outside.hits * @inside.calls)
-}
+// The share inside less the share outside, as an exact fraction.
+pub data Gap { top: Int, bottom: Int } where bottom >= 1
 
 // A value that every call has can't set any apart, so its gap is 0 over 1.
-fn Contrast.gap_denominator(self) -> i128 { i128(max(1, @inside.calls * @outside.calls)) }
+pub fn Contrast.gap(self) -> Gap {
+  Gap {
+    top: @inside.hits * @outside.calls - @outside.hits * @inside.calls,
+    bottom: max(1, @inside.calls * @outside.calls),
+  }
+}
+
+pub fn Gap.is_wider_than(self, other: Gap) -> Bool {
+  i128(@top) * i128(other.bottom) > i128(other.top) * i128(@bottom)
+}
 
 // A trait with one of its values.
 pub data Condition { trait_id: Int, value_id: Int }

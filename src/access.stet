@@ -19,9 +19,26 @@ pub fn call(db: State, _user: User, number: Int) -> Call {
 
 // Returns each call with its number, in the order of those.
 pub fn calls_in(db: State, _user: User, period: Period, now: Moment) -> List<(Int, Call)> {
+  claim identical(result, logged_in(db, period, now))
+
   var found = db.calls.all().to_list()
   found.retain(((_, saved)) => period.includes(saved.logged_at, now))
   found
+}
+
+pub spec fn logged_in(db: State, period: Period, now: Moment) -> [(Int, Call)] {
+  db.calls.entries().filter(((_, saved)) => is_within(saved.logged_at, period, now))
+}
+
+// This doesn't use the Period's own length, so that a slip there can't go unnoticed.
+spec fn is_within(at: Moment, period: Period, now: Moment) -> Bool {
+  (age, day) = (now.micros() - at.micros(), 24 * 3600 * 1_000_000)
+  match period {
+    :week => age <= 7 * day
+    :month => age <= 30 * day
+    :quarter => age <= 90 * day
+    :ever => true
+  }
 }
 
 pub fn own_latest_calls(db: State, user: User, count: Size) -> List<(Int, Call)> {

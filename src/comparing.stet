@@ -2,7 +2,7 @@
 // defines what the claims here mean.
 part comparing_spec
 
-import ../share/contrast { Condition, Contrast, Half, Pair, Tally }
+import ../share/contrast { Condition, Contrast, Gap, Half, Pair, Tally }
 
 // A call, as far as one complaint is concerned. `setup` has the value of each trait that's known.
 pub data Observation { is_hit: Bool, setup: Map<Int, Int> }

@@ -149,6 +149,12 @@ spec fn stands_out(contrast: Contrast) -> Bool {
     and share(contrast.inside).exceeds(share(contrast.outside))
 }
 
+pub spec fn has_wider_gap(one: Contrast, other: Contrast) -> Bool { gap(one).exceeds(gap(other)) }
+
+pub spec fn is_gap_of(found: Gap, contrast: Contrast) -> Bool {
+  found.top == gap(contrast).top and found.bottom == gap(contrast).bottom
+}
+
 spec fn outdoes(one: Contrast, other: Contrast) -> Bool {
   share(one.inside).exceeds(share(other.inside)) and gap(one).exceeds(gap(other))
 }
@@ -166,11 +172,11 @@ spec fn deserves_listing(pair: Pair) -> Bool {
     and outdoes(together, second.on_same_calls)
 }
 
-spec fn is_due(single: Single, calls: [Observation]) -> Bool {
+pub spec fn is_due(single: Single, calls: [Observation]) -> Bool {
   compares_one(counts_of(single.contrast), calls, single.condition) and stands_out(single.contrast)
 }
 
-spec fn is_due_pair(pair: Pair, calls: [Observation]) -> Bool {
+pub spec fn is_due_pair(pair: Pair, calls: [Observation]) -> Bool {
   is_counted_from(pair, calls) and deserves_listing(pair)
 }
 
@@ -192,14 +198,14 @@ spec fn crosses(pair: Pair, first_id: Int, second_id: Int) -> Bool {
 }
 
 // The earlier trait in the list comes first in the pair.
-spec fn crosses_two_of(pair: Pair, trait_ids: [Int]) -> Bool {
+pub spec fn crosses_two_of(pair: Pair, trait_ids: [Int]) -> Bool {
   any first in 0..trait_ids.size {
     any second in first + 1..trait_ids.size { crosses(pair, trait_ids[first], trait_ids[second]) }
   }
 }
 
 // Whether it's a rightly counted pair of these two traits' values, which some call has.
-spec fn is_seen(pair: Pair, calls: [Observation], first_id: Int, second_id: Int) -> Bool {
+pub spec fn is_seen(pair: Pair, calls: [Observation], first_id: Int, second_id: Int) -> Bool {
   crosses(pair, first_id, second_id)
     and is_counted_from(pair, calls)
     and pair.together.inside.calls > 0

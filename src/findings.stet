@@ -1,11 +1,13 @@
-// What sets a complaint apart.
+// What sets a complaint apart. findings_spec.stet defines what the claims here mean.
+part findings_spec
+
 import calls
 import server/backend { Now, User }
 import ../share/catalog { Choice, Trait }
-import ../share/contrast { Condition, Contrast, Half, Tally }
+import ../share/contrast { Condition, Contrast, Half, Pair, Tally }
 import ../share/period { Period }
 import ./access
-import ./comparing { Observation }
+import ./comparing { Observation, Single }
 import ./evidence
 import ./lists
 import ./state { Call, State }
@@ -43,21 +45,53 @@ export query report(
   complaint_id: Int?,
   period: Period,
 ) -> Report? {
-  catalog = lists.catalog_of(db)
-  chosen = try choose(catalog.complaints, complaint_id)
+  claim (succeeds and result is not none) == can_choose(db, complaint_id)
+  claim if succeeds and result is some(found) {
+    is_chosen(db, complaint_id, found.chosen)
+      and found.comparison_count == comparisons_in(db)
+      and counts_overall(found, basis(db, found.chosen.id, period, now))
+  }
+
+  claim if succeeds and result is some(found) {
+    are_the_singles(found.singles, basis(db, found.chosen.id, period, now))
+      and are_the_pairs(found.pairs, basis(db, found.chosen.id, period, now))
+  }
+
+  claim if succeeds and result is some(found) {
+    is_in_order(found.singles)
+      and is_in_order(found.pairs)
+      and is_headline(found.headline, found.pairs + found.singles)
+  }
+
+  claim if succeeds and result is some(found) {
+    every counted in found.complaints {
+      lists.is_on(db, :complaints, counted.complaint)
+        and counted.calls == access.logged_in(db, period, now)
+          .count(((_, call)) => call.complaint_id == counted.complaint.id)
+    }
+  }
+
+  complaints = lists.choices(db, :complaints)
+  chosen = try choose(complaints, complaint_id)
   logged = access.calls_in(db, user, period, now)
   observations = observe(logged, chosen.id)
-  traits = catalog.active_traits()
+  traits = lists.active_traits(db)
   (pairs, singles) = (pair_findings(observations, traits), single_findings(observations, traits))
   Report {
-    complaints: count_complaints(catalog.complaints, logged),
+    complaints: count_complaints(complaints, logged),
     chosen,
     overall: Tally { calls: observations.size, hits: observations.count(it => it.is_hit) },
     comparison_count: count_comparisons(traits),
-    headline: strongest_first(pairs + singles).first_where(it => it.evidence != :weak),
+    headline: headline_of(pairs + singles),
     pairs,
     singles,
   }
+}
+
+fn headline_of(found: [Finding]) -> Finding? {
+  claim is_headline(result, found)
+
+  strongest_first(found).first_where(it => it.evidence != :weak)
 }
 
 pub data Pattern { complaint_id: Int, finding: Finding }
@@ -67,7 +101,7 @@ pub data Pattern { complaint_id: Int, finding: Finding }
 export query pattern_of(user: User, db: State, now: Now, number: Int) -> Pattern? {
   call = access.call(db, user, number)
   observations = observe(access.calls_in(db, user, :ever, now), call.complaint_id)
-  traits = lists.catalog_of(db).active_traits()
+  traits = lists.active_traits(db)
   pairs = pair_findings(observations, traits).filter(it => it.evidence == :strong)
   paired = pairs.flat_map(it => it.conditions)
   singles = single_findings(observations, traits)
@@ -114,6 +148,8 @@ pub fn count_comparisons(traits: [Trait]) -> Int {
 }
 
 fn single_findings(observations: [Observation], traits: [Trait]) -> List<Finding> {
+  claim are_the_singles(result, basis_of(observations, traits)) and is_in_order(result)
+
   singles = comparing.listed_singles(observations, traits.map(it => it.id))
   strongest_first(singles.map(single => Finding {
     conditions: [single.condition],
@@ -123,6 +159,8 @@ fn single_findings(observations: [Observation], traits: [Trait]) -> List<Finding
 }
 
 fn pair_findings(observations: [Observation], traits: [Trait]) -> List<Finding> {
+  claim are_the_pairs(result, basis_of(observations, traits)) and is_in_order(result)
+
   pairs = comparing.listed_pairs(observations, traits.map(it => it.id))
   strongest_first(pairs.map(pair => Finding {
     conditions: [pair.first.condition, pair.second.condition],
@@ -134,8 +172,20 @@ fn pair_findings(observations: [Observation], traits: [Trait]) -> List<Finding> 
 
 // Evidence comes before the gap, since the widest gaps tend to be those of the smallest groups.
 fn strongest_first(findings: [Finding]) -> List<Finding> {
-  var ordered = findings.sorted_by(it => it.conditions.map(condition => condition.value_id))
-  ordered.sort_with((one, other) => one.contrast.has_wider_gap(other.contrast))
-  ordered.sort_by(it => Int(it.evidence))
-  ordered
+  claim is_permutation(result, findings) and is_in_order(result)
+
+  var ordered = findings.map(it => (it.contrast.gap(), copy it))
+  ordered.sort_by(((_, found)) => found.conditions.map(it => it.value_id))
+  prove every (gap, found) in ordered { comparing.is_gap_of(gap, found.contrast) }
+  prove is_strict_weak_order(ordered, (one, other) => one.0.is_wider_than(other.0))
+  ordered.sort_with((one, other) => one.0.is_wider_than(other.0))
+  ordered.sort_by(((_, found)) => Int(found.evidence))
+  prove every (gap, found) in ordered { comparing.is_gap_of(gap, found.contrast) }
+  prove every j in 0..ordered.size {
+    every i in 0..j {
+      ordered[i].1.evidence != ordered[j].1.evidence or not ordered[j].0.is_wider_than(ordered[i].0)
+    }
+  }
+
+  ordered.map(((_, found)) => copy found)
 }

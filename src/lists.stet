@@ -15,18 +15,59 @@ pub fn name_of(db: State, id: Int) -> Text {
 }
 
 pub fn catalog_of(db: State) -> Catalog {
-  traits = choices(db, :traits).map(it => Trait {
-    id: it.id,
-    name: it.name,
-    is_retired: it.is_retired,
-    values: choices(db, :values_of(it.id)),
-  })
-
-  Catalog { complaints: choices(db, :complaints), traits }
+  Catalog {
+    complaints: choices(db, :complaints),
+    traits: choices(db, :traits).map(it => with_values(db, it)),
+  }
 }
 
-fn choices(db: State, list: ListId) -> List<Choice> {
-  db.entries.all_with_key(it => it.list, list.index_key()).map(row => shown(row.key(), row.value()))
+// The traits that are compared, in the order that they were added.
+pub fn active_traits(db: State) -> List<Trait> {
+  claim identical(result.map(it => it.id), active_trait_ids(db))
+
+  traits = choices(db, :traits).filter(it => not it.is_retired).map(it => with_values(db, it))
+  proof same_members_sorted(traits.map(it => it.id), active_trait_ids(db), (a, b) => a < b)
+  traits
+}
+
+pub spec fn active_trait_ids(db: State) -> [Int] {
+  db.entries.entries()
+    .filter(((_, entry)) => entry.list is :traits and not entry.is_retired)
+    .map(((id, _)) => id)
+}
+
+fn with_values(db: State, choice: Choice) -> Trait {
+  claim result.id == choice.id
+
+  Trait {
+    id: choice.id,
+    name: choice.name,
+    is_retired: choice.is_retired,
+    values: choices(db, :values_of(choice.id)),
+  }
+}
+
+// Returns the list's entries, in the order that they were added.
+pub fn choices(db: State, list: ListId) -> List<Choice> {
+  claim every choice in result { is_on(db, list, choice) }
+  claim every id: Int {
+    if db.entries.row(id)?.list == list {
+      any choice in result { choice.id == id }
+    }
+  }
+
+  claim every j in 0..result.size {
+    every i in 0..j { result[i].id < result[j].id }
+  }
+
+  db.entries
+    .all_with_key(it => it.list, list.index_key())
+    .to_list()
+    .map(((id, entry)) => shown(id, entry))
+}
+
+pub spec fn is_on(db: State, list: ListId, choice: Choice) -> Bool {
+  db.entries.row(choice.id) == Entry { list, name: choice.name, is_retired: choice.is_retired }
 }
 
 fn shown(id: Int, entry: Entry) -> Choice {
