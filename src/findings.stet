@@ -99,15 +99,45 @@ pub data Pattern { complaint_id: Int, finding: Finding }
 // Returns the strongest finding that a call fits, if there's strong evidence for it. Half of a pair
 // doesn't count, since that value may be harmless without the other.
 export query pattern_of(user: User, db: State, now: Now, number: Int) -> Pattern? {
+  claim succeeds == (db.calls.row(number) is not none)
+  claim if succeeds and db.calls.row(number) is some(saved) {
+    is_pattern_of(result?.finding, saved, basis(db, saved.complaint_id, :ever, now))
+      and (result is none or result?.complaint_id == saved.complaint_id)
+  }
+
   call = access.call(db, user, number)
   observations = observe(access.calls_in(db, user, :ever, now), call.complaint_id)
-  traits = lists.active_traits(db)
+  known = known_patterns(observations, lists.active_traits(db))
+  finding = try strongest_first(known).first_where(it => fits(call, it))
+  Pattern { complaint_id: call.complaint_id, finding }
+}
+
+fn known_patterns(observations: [Observation], traits: [Trait]) -> List<Finding> {
+  spec from = basis_of(observations, traits)
+  claim every found in result { is_known_pattern(found, from) }
+  claim every found: Finding {
+    if is_known_pattern(found, from) { result.has(found) }
+  }
+
   pairs = pair_findings(observations, traits).filter(it => it.evidence == :strong)
   paired = pairs.flat_map(it => it.conditions)
   singles = single_findings(observations, traits)
     .filter(it => it.evidence == :strong and not paired.has(it.conditions[0]))
-  finding = try strongest_first(pairs + singles).first_where(it => fits(call, it))
-  Pattern { complaint_id: call.complaint_id, finding }
+  prove every pair in pairs { is_pair(pair, from) and pair.evidence is :strong }
+  prove every pair: Finding {
+    if is_pair(pair, from) and pair.evidence is :strong { pairs.has(pair) }
+  }
+
+  prove every condition in paired { is_half_of_a_strong_pair(condition, from) }
+  prove every found: Finding {
+    if is_single(found, from)
+        and found.evidence is :strong
+        and not paired.has(found.conditions[0]) {
+      singles.has(found)
+    }
+  }
+
+  pairs + singles
 }
 
 fn fits(call: Call, found: Finding) -> Bool {

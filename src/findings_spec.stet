@@ -93,3 +93,30 @@ spec fn is_headline(headline: Finding?, listed: [Finding]) -> Bool {
     and first.evidence is not :weak
     and every found in listed { not is_stronger(found, first) }
 }
+
+spec fn is_known_pattern(found: Finding, from: Basis) -> Bool {
+  found.evidence is :strong
+    and (is_pair(found, from)
+      or (is_single(found, from) and not is_half_of_a_strong_pair(found.conditions[0], from)))
+}
+
+spec fn is_half_of_a_strong_pair(condition: Condition, from: Basis) -> Bool {
+  any pair: Finding {
+    is_pair(pair, from) and pair.evidence is :strong and pair.conditions.has(condition)
+  }
+}
+
+// A call whose trait is unknown has none of its values.
+spec fn has_values_of(call: Call, found: Finding) -> Bool {
+  every condition in found.conditions { call.setup.get(condition.trait_id) == condition.value_id }
+}
+
+// It's the strongest known pattern that the call has, and is none only if the call has none.
+spec fn is_pattern_of(pattern: Finding?, call: Call, from: Basis) -> Bool {
+  (if pattern is some(given) { is_known_pattern(given, from) and has_values_of(call, given) })
+    and every other: Finding {
+      if is_known_pattern(other, from) and has_values_of(call, other) {
+        pattern is some(given) and not is_stronger(other, given)
+      }
+    }
+}

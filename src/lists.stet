@@ -24,6 +24,9 @@ pub fn catalog_of(db: State) -> Catalog {
 // The traits that are compared, in the order that they were added.
 pub fn active_traits(db: State) -> List<Trait> {
   claim identical(result.map(it => it.id), active_trait_ids(db))
+  claim every j in 0..result.size {
+    every i in 0..j { result[i].id < result[j].id }
+  }
 
   traits = choices(db, :traits).filter(it => not it.is_retired).map(it => with_values(db, it))
   proof same_members_sorted(traits.map(it => it.id), active_trait_ids(db), (a, b) => a < b)
