@@ -45,6 +45,16 @@ fn details_of(db: State, user: User, number: Int, call: Call) -> Details {
 
 // Returns the call's number.
 export mutation add(user: User, edit db: State, edit tx: Tx, details: Details) -> Int {
+  claim if succeeds {
+    old db.calls.row(result) is none and changes_only(old db, db, result)
+  }
+
+  claim if succeeds {
+    db.calls.row(result) is some(call)
+      and call.complaint_id == details.complaint_id
+      and has_just(call.setup, details.answers)
+  }
+
   check_offered(db, :complaints, details.complaint_id)
   number = db.add_call(Call {
     agent_id: user.id,
@@ -58,6 +68,8 @@ export mutation add(user: User, edit db: State, edit tx: Tx, details: Details) -
 }
 
 export mutation update(user: User, edit db: State, number: Int, change: Edit<Details>) -> Details {
+  claim changes_only(old db, db, number)
+
   var call = access.own_call(db, user, number)
   details = change.over(details_of(db, user, number, call))
   if details.complaint_id != call.complaint_id {
@@ -72,10 +84,25 @@ export mutation update(user: User, edit db: State, number: Int, change: Edit<Det
 }
 
 export mutation delete(user: User, edit db: State, number: Int, seen: Seen<Details>) {
+  claim changes_only(old db, db, number)
+  claim if succeeds { db.calls.row(number) is none }
+
   if not db.calls.has(number) { return }
   seen.check_unchanged(details_of(db, user, number, access.own_call(db, user, number)))
   db.calls.remove(number)
   db.notes.remove(number)
+}
+
+spec fn changes_only(before: State, after: State, number: Int) -> Bool {
+  after.calls.differs_only_at(before.calls, number)
+    and after.notes.differs_only_at(before.notes, number)
+}
+
+// It has each value that was given, and no other. So a trait that wasn't learned stays unknown.
+spec fn has_just(setup: Setup, answers: [Answer]) -> Bool {
+  (every answer in answers {
+    answer.value_id is none or setup.get(answer.trait_id) == answer.value_id
+  }) and every trait_id, value_id in setup { answers.has(Answer { trait_id, value_id }) }
 }
 
 fn save_note(edit db: State, user: User, number: Int, note: NoteText) {
@@ -88,17 +115,10 @@ fn save_note(edit db: State, user: User, number: Int, note: NoteText) {
 
 // A call may keep a value that it has `saved`, even if that has been retired since.
 pub fn setup_from(db: State, answers: [Answer], saved: Setup) -> Setup {
-  // It has each value that was given, and no other. So a trait that wasn't learned stays unknown.
-  claim if succeeds {
-    every answer in answers {
-      answer.value_id is none or result.get(answer.trait_id) == answer.value_id
-    }
-  }
-
+  claim if succeeds { has_just(result, answers) }
   claim if succeeds {
     every trait_id, value_id in result {
-      answers.has(Answer { trait_id, value_id })
-        and (saved.get(trait_id) == value_id or db.offers_value(trait_id, value_id))
+      saved.get(trait_id) == value_id or db.offers_value(trait_id, value_id)
     }
   }
 

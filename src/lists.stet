@@ -99,6 +99,9 @@ export mutation rename(lead: Staff, edit db: State, id: Int, name: Edit<EntryNam
 }
 
 export mutation set_retired(lead: Staff, edit db: State, seen: Seen<Choice>, is_retired: Bool) {
+  claim identical(db.calls, old db.calls)
+  claim db.entries.differs_only_at(old db.entries, seen.value.id)
+
   id = seen.value.id
   entry = access.entry_to_change(db, lead, id)
   seen.check_unchanged(shown(id, entry))

@@ -2,8 +2,8 @@
 // would notice if a rule were weakened or removed.
 
 // Returns whether the rules let `user_id` make this edit, starting from a State in which Ann has
-// logged call 1, with a note, and call 2 has been deleted. The entries from 20 up are retired, or
-// belong to a retired trait.
+// logged call 1, with a note. Call 0 is a sample, and call 2 has been deleted. The entries from 20
+// up are retired, or belong to a retired trait.
 fn is_allowed(user_id: Str, role: Int = 0, make_edit: fn(edit State)) -> Bool {
   var before = State {}
   before.entries.insert(1, Entry { list: :complaints, name: "Restarts" })
@@ -13,6 +13,7 @@ fn is_allowed(user_id: Str, role: Int = 0, make_edit: fn(edit State)) -> Bool {
   before.entries.insert(21, Entry { list: :values_of(10), name: "Battery", is_retired: true })
   before.entries.insert(22, Entry { list: :traits, name: "Color", is_retired: true })
   before.entries.insert(23, Entry { list: :values_of(22), name: "White" })
+  before.calls.insert(0, call_by(none))
   before.calls.insert(1, call_by("ann"))
   before.last_call_number = 2
   before.notes.insert(1, Private("ann", "Ring back"))
@@ -133,6 +134,14 @@ test "only a lead adds a sample call, and nobody passes their own off as one" {
   expect is_allowed("lee", Role.lead.rank(), db => add(edit db, call_by(none)))
   expect not is_allowed("ann", db => add(edit db, call_by(none)))
   expect not is_allowed("ann", Role.lead.rank(), db => db.calls.put(1, call_by(none)))
+}
+
+test "only a lead removes a sample call, and no agent edits one" {
+  expect is_allowed("lee", Role.lead.rank(), db => db.calls.remove(0))
+  expect not is_allowed("ann", db => db.calls.remove(0))
+  expect not is_allowed("ann", db => {
+    _ = db.calls.update(0, call => { call.setup[10] = 11 })
+  })
 }
 
 fn may_answer(trait_id: Int, value_id: Int) -> Bool {
