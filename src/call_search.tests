@@ -68,6 +68,19 @@ test "a search finds a note only for its author and the lead" {
   })
 }
 
+test "among filtered calls, a search matches each by its own note" {
+  play(() => {
+    (lead, ann) = (add_lists(), joined("ann"))
+    log(ann, 1, "No heat", [], note: "Okafor")
+    log(lead, 1, "Restarts", [], note: "Okafor")
+    log(ann, 1, "Restarts", [])
+    log(ann, 1, "Restarts", [], note: "Okafor")
+    address: Text = "/calls?search=okafor&filter=complaint:{entry_named(ann, "Restarts").id}"
+    expect numbers(ann.open_tab(address)) == ["#4"]
+    expect numbers(lead.open_tab(address)) == ["#4", "#2"]
+  })
+}
+
 test "the form lists an agent's own five latest calls" {
   play(() => {
     (lead, ann) = (add_lists(), joined("ann"))

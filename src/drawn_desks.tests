@@ -3,10 +3,12 @@
 // checks.
 import calls { CallError }
 import random
+import extra/data_table { Query }
 import server/backend { Now, fake_user }
 import ../share/catalog { Choice, EntryName, Trait }
 import ../share/contrast { Condition, Contrast, Half, Pair, Tally }
 import ../share/period { Period }
+import ./call_search
 import ./crossing { Cell }
 import ./evidence { Evidence, most_modeled_calls, slow_rating }
 import ./findings { ComplaintCount, Finding, Pattern, Report }
@@ -326,5 +328,25 @@ test "the drawn desks have pairs and singles of every rating" {
   for rating in Evidence.all {
     expect pairs.count(it => it.evidence == rating) >= 5
     expect singles.count(it => it.evidence == rating) >= 5
+  }
+}
+
+test "the table has just the calls that a finding counts" (seed: u32, period: Period) {
+  var db = state.empty()
+  desk = draw_desk(seed, edit db)
+  report = desk.report(desk.complaints[0], period)
+  for found in report.pairs + report.singles {
+    filters = found.conditions.map(it => "{catalog.trait_filter(it.trait_id)}:{it.value_id}")
+    query = Query {
+      filter: "{filters.join(",")},complaint:{report.chosen.id},period:{period.name}",
+    }
+
+    page = call_search.list(fake_user("agent 0"), db, now, query)
+    expect page.total == found.contrast.inside.hits and not page.rows.is_empty()
+    for row in page.rows {
+      call = desk.calls[row.number - 1]
+      expect call.complaint_id == report.chosen.id and meets(call, found.conditions)
+      expect call.logged_at >= now - 24h * days_in(period)
+    }
   }
 }

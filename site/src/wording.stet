@@ -5,6 +5,10 @@ import ../../share/period { Period }
 
 // Rounds to the nearest whole number, and a half up.
 pub fn percent(tally: Tally) -> Int {
+  claim if tally.calls > 0 and tally.hits >= 0 {
+    -tally.calls < 2 * (result * tally.calls - 100 * tally.hits) <= tally.calls
+  }
+
   if tally.calls <= 0 { 0 } else { (tally.hits * 200 + tally.calls) / (tally.calls * 2) }
 }
 
