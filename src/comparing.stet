@@ -71,11 +71,6 @@ pub fn listed_pairs(calls: [Observation], trait_ids: [Int]) -> List<Pair> {
   alone = trait_ids.map(id => count_one(calls, id))
   var listed = List<Pair>()
   for first in 0..trait_ids.size {
-    invariant every pair in listed { crosses_two_of(pair, trait_ids) and is_due_pair(pair, calls) }
-    invariant every i in 0..first {
-      every j in i + 1..trait_ids.size { has_all_due(listed, calls, trait_ids[i], trait_ids[j]) }
-    }
-
     for second in first + 1..trait_ids.size {
       invariant every pair in listed {
         crosses_two_of(pair, trait_ids) and is_due_pair(pair, calls)

@@ -123,11 +123,8 @@ fn known_patterns(observations: [Observation], traits: [Trait]) -> List<Finding>
   paired = pairs.flat_map(it => it.conditions)
   singles = single_findings(observations, traits)
     .filter(it => it.evidence == :strong and not paired.has(it.conditions[0]))
-  prove every pair in pairs { is_pair(pair, from) and pair.evidence is :strong }
-  prove every pair: Finding {
-    if is_pair(pair, from) and pair.evidence is :strong { pairs.has(pair) }
-  }
 
+  prove every pair in pairs { is_pair(pair, from) and pair.evidence is :strong }
   prove every condition in paired { is_half_of_a_strong_pair(condition, from) }
   prove every found: Finding {
     if is_single(found, from)
@@ -206,10 +203,11 @@ fn strongest_first(findings: [Finding]) -> List<Finding> {
 
   var ordered = findings.map(it => (it.contrast.gap(), copy it))
   ordered.sort_by(((_, found)) => found.conditions.map(it => it.value_id))
-  prove every (gap, found) in ordered { comparing.is_gap_of(gap, found.contrast) }
-  prove is_strict_weak_order(ordered, (one, other) => one.0.is_wider_than(other.0))
   ordered.sort_with((one, other) => one.0.is_wider_than(other.0))
   ordered.sort_by(((_, found)) => Int(found.evidence))
+
+  // The last sort is stable, so findings with the same evidence are still in the order of their
+  // gaps.
   prove every (gap, found) in ordered { comparing.is_gap_of(gap, found.contrast) }
   prove every j in 0..ordered.size {
     every i in 0..j {

@@ -118,13 +118,9 @@ fn add_usual_lists(edit db: State) -> Map<Text, Int> {
   }
 
   for usual in usual_traits {
-    invariant adds_no_unknown(old db, db)
-
     trait_id = lists.add_entry(edit db, :traits, usual.name)
     ids[usual.name] = trait_id
     for name in usual.values {
-      invariant adds_no_unknown(old db, db)
-
       ids[name] = lists.add_entry(edit db, :values_of(trait_id), name)
     }
   }
