@@ -13,9 +13,9 @@ Who may see and do what:
 - A visitor sees nothing but the way to sign in. People join only when a lead invites them.
 - Everyone on the team can log calls, and can see every call's complaint and setup, and the findings.
 - Only the person who logged a call can edit or delete it. Nobody can put a call in another's name, or change when it was logged.
-- A call's note may name a customer, so only its author and the leads can read it or search it.
+- A call's note may name a customer, so only its author and the leads can read it or search it. Nobody else can tell whether there is one.
 - Only a lead can add, rename, retire or restore a complaint, a trait or a value.
-- Only a lead can invite people, see their email addresses, change their roles or disable them.
+- Only a lead can invite people, see their email addresses, change their names or roles, or disable them.
 - Sample calls belong to nobody, and only a lead can add or remove them.
 
 What's saved:
@@ -23,6 +23,9 @@ What's saved:
 - Retiring something never erases it, from the lists or from a call.
 - Nothing that's retired can be newly put on a call.
 - No two entries in one list have the same name, whatever their capitals.
+- No value is called "Unknown".
+- A call is dated when it's logged, and can't be backdated. Only sample calls are spread over the past.
+- A deleted call's number is never used again.
 
 What's shown:
 - A call whose trait is unknown is left out of both sides of every comparison that involves that trait.
@@ -31,12 +34,10 @@ What's shown:
 ## Other rules
 - "The rest" of a pair is every other call where both traits are known, including those with just one of the two values.
 - Only a raised share is listed, and a single value needs five calls on each side, as a pair does.
-- Findings are ordered by their evidence, and then by their gap. The headline is the first of them all, whether it's a pair or a single value, unless that could be chance.
+- Findings are ordered by their evidence, then by their gap, and then by when their values were added. The headline is the first of them all, whether it's a pair or a single value, unless that could be chance.
 - A gap is shown as the difference of the two rounded shares. What's listed is decided on the exact ones, so a pair can seem to tie with a trait that it just beats.
 - A retired trait is no longer compared. A retired value or complaint still is, and an edit may keep any of them.
-- A period counts back from now, in days of 24 hours. A call is dated when it's logged, and can't be backdated.
+- A period counts back from now, in days of 24 hours.
 - A call fits a known pattern if it matches a finding that has strong evidence over all time. Half of a strong pair doesn't count.
-- No value may be called "Unknown".
 - A trait that's added while an agent is filling in a call appears on their next one.
 - The usual lists and the sample can only be loaded while the lists are empty. Removing the sample leaves the lists and the team's own calls.
-- A deleted call's number is never used again.

@@ -18,24 +18,47 @@ Check a change with `stet prove --thorough` and `stet test --thorough --scripts`
 NOTES.md has the rules. Start reading at src/state.stet for the data, src/access.stet for who may do what, and share/contrast.stet and src/comparing.stet for the comparisons.
 
 ## What's proved
-Of every change that the server can make:
+Of every change that the server can make (src/state.stet):
 - Nobody can edit or delete another person's call, change its note, or log a call in their name. Sample calls are nobody's, and only a lead can touch them.
-- A call's author and time never change, and its note is deleted with it.
-- Only a lead can add, rename or retire a complaint, a trait or a value, and none is ever erased.
+- A call is dated when it's logged, and a sample call no later than when it's loaded. Its author and time never change, its note is deleted with it, and its number is never used again.
+- Whatever is newly put on a call is on its list, and isn't retired.
+- Only a lead can add, rename or retire a complaint, a trait or a value, and none is ever erased. No value is ever given the name "Unknown".
+- Only a lead can set someone else's name.
 
-Of the comparison, for whichever calls and traits it's given:
+Those rules are also checked on every save. They aren't checked of rows that were already saved, as in a backup.
+
+Of particular saves:
+- A new call has just the complaint and the values that were entered.
+- Logging, correcting or deleting a call changes no other call or note, and retiring something changes no call.
+
+Of the report, the grid and the pattern that the server sends, for any saved rows (src/findings_spec.stet and src/comparing_spec.stet):
+- They count just the period's calls, or all of them for a pattern, and compare just the traits that aren't retired.
 - The counts on both sides are right, and a call whose trait is unknown is on neither.
-- A pair is listed only if it has five calls on each side, and a higher share and a wider gap than each of its traits alone.
+- A value is listed exactly when it has five calls on each side and a raised share. A pair is listed exactly when it has those, and a higher share and a wider gap than each of its traits alone.
 - A pair is never listed unless each of its values has also been seen with a different partner.
+- Findings are in the order of their ratings, and then of their gaps. None comes ahead of the headline, which is missing only if they could all be chance.
+- A call is shown the strongest known pattern that it fits, and none only if it fits none. Half of a strong pair isn't one.
+- A grid has a square for just those pairs that some call has, and counts the calls that it leaves out.
+- Every listed complaint has a report, and a grid too if there are two traits to compare.
 
-Only one function can read a note, and it's proved to give one only to its owner or a lead.
+These take the ratings as they come. Each is proved to be worked out from its own finding's counts, but the statistics are only tested. On the page, only the rounding of a percentage is proved.
+
+Of notes (src/privacy.stet):
+- Writing, changing or erasing another person's note makes no difference to any reply or refusal that an agent gets about calls, lists, findings or names, including a search's rows and total. Nor does it change what they save.
+- Only one function can read a note, and it gives one to its author and the leads, and to nobody else.
+
+The first of those covers the exports that privacy.stet lists, which is all that an agent may use apart from signing in and passwords. It says nothing of how long a reply takes.
+
+No proof covers a request that panics. They all trust Stet's libraries to store the rows and to say who is signed in.
 
 ## What's only tested
-- That the comparison is given the right calls and traits, and that it misses nothing, for which there's a slow model.
-- The order of the findings, their ratings and the headline. A rating is from Fisher's exact test, and "strong" allows for the number of comparisons.
-- That only listed choices, and no retired ones, are newly put on a call, and that names are unique. The server checks those on every save.
-- That no reply gives away a note or an email address, that visitors are refused, and all about accounts.
-- Everything on the page, including stale screens, lost replies and restarts.
+- The ratings, and the number of comparisons. A rating is from Fisher's exact test, and "strong" allows for that number. They're compared with an exact count, for up to 125 calls.
+- That nothing is listed twice, the order of ties, and which complaints and traits are offered or chosen by default. src/drawn_desks.tests compares whole reports, grids and patterns with a slow model.
+- That a valid change is accepted, that a correction saves what was typed, and that a note is saved as it was written.
+- That the table of calls filters, sorts and searches rightly, and has the calls that a finding counts.
+- That names are unique, which the store checks on every save, and that the sample only loads while the lists are empty.
+- That no reply gives away an email address, that visitors are refused, and all about accounts.
+- The rest of the page, including stale screens, lost replies and restarts.
 
 The findings are worked out afresh each time. With 20,000 calls and ten traits that took 0.2 seconds (test/busy_desk.py). The time grows with the calls, and with the square of the number of traits.
 
