@@ -130,6 +130,7 @@ pub fn hidden_in_the_other_queries(edit db: State, user: User, change: NoteChang
       lists.all(user, it),
       samples.count(user, it),
       account.me(user, it),
+      account.has_accounts(user, it),
       account.has_accounts(none, it),
     ),
   )
