@@ -114,3 +114,15 @@ test "corrections to one call from two devices are both kept" {
     expect lead.send(Server.call_log.one(1)).details == details(lead, "Restarts", ["C wire"])
   })
 }
+
+test "a call that's half logged is still there after a look at the findings" {
+  play(() => {
+    lead = add_lists()
+    tab = lead.open_tab("/log")
+    for step in ["Restarts", "C wire", "Findings", "Log a call", "4.2", "Log this call"] {
+      tab.click(step)
+    }
+
+    expect lead.send(Server.call_log.one(1)).details == details(lead, "Restarts", ["C wire", "4.2"])
+  })
+}
