@@ -39,5 +39,6 @@ What's shown:
 - A retired trait is no longer compared. A retired value or complaint still is, and an edit may keep any of them.
 - A period counts back from now, in days of 24 hours.
 - A call fits a known pattern if it matches a finding that has strong evidence over all time. Half of a strong pair doesn't count.
+- What's entered for a call stays in that browser until it's saved or discarded, or the agent signs out. That includes its note.
 - A trait that's added while an agent is filling in a call appears on their next one.
 - The usual lists and the sample can only be loaded while the lists are empty. Removing the sample leaves the lists and the team's own calls.

@@ -1,6 +1,7 @@
 // Whatever interrupts an agent, the call that they then save has all that they had entered.
 import test_tabs { BrowserTab, css }
 import server/scenarios { TestClient }
+import ./account { joined, sign_in_by_form }
 import ./call_log
 import ./desk { add_lists, details, log }
 import ./main { play }
@@ -74,5 +75,29 @@ test "a correction outlasts any interruption" (first: Wiring, last: Wiring, has_
     tab.click("Save changes")
     expect lead.send(Server.call_log.one(1)).details
       == details(lead, "No heat", [last.label, "4.2"], note)
+  })
+}
+
+test "an unsent note is erased when its author signs out" {
+  play(() => {
+    _ = add_lists()
+    tab = joined("ann").open_tab("/log")
+    tab.type("Note", "Mrs. Okafor")
+    for step in ["Account", "Sign out"] { tab.click(step) }
+    sign_in_by_form(tab, "ann", "a-password")
+    tab.click("Log a call")
+    expect tab.value("Note") == "" and not tab.screen().contains("Okafor")
+  })
+}
+
+test "a deleted call leaves no correction behind" {
+  play(() => {
+    lead = add_lists()
+    log(lead, 1, "Restarts", [])
+    tab = lead.open_tab("/calls/1")
+    tab.type("Note", "Mrs. Okafor")
+    for step in ["Delete this call", "Delete it"] { tab.click(step) }
+    tab.visit("/calls/1")
+    expect not tab.screen().contains("Okafor")
   })
 }

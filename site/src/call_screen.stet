@@ -1,5 +1,6 @@
 // One call, which its author can correct or delete.
 import calls
+import drafts
 import editing { Draft }
 import locale
 import router
@@ -50,6 +51,10 @@ view CallEditor(catalog: Catalog, call: LoggedCall) {
       is_destructive: true,
     ) {
       await Server.call_log.delete(call.number, @decision.seen)
+      for unsaved in drafts.all.filter(it => it.path == "/calls/{call.number}") {
+        drafts.discard(unsaved)
+      }
+
       toasts.show("Call {call.number} has been deleted.")
       router.replace("/log")
     }
@@ -64,6 +69,7 @@ view CallEditor(catalog: Catalog, call: LoggedCall) {
       toasts.show("Your changes have been saved.", kind: :success)
     }
   >
+    <drafts.Autosave name="correction"/>
     <CallFields catalog={catalog} call={edit @draft}/>
     <footer>
       <button class="primary">"Save changes"</button>

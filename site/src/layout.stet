@@ -1,5 +1,6 @@
 // What the screens share.
 import avatar { Avatar }
+import drafts
 import icons { Icon }
 import router
 import widgets/dialog
@@ -50,6 +51,7 @@ pub view Shell(children: view()) in Layout {
       </nav>
       <div class="row"><AccountMenu name={@me.name}/></div>
     </header>
+    <drafts.UnsavedDrafts/>
     children()
   </div>
   <dialog.ConfirmDialog/>

@@ -1,4 +1,5 @@
 // Where an agent logs the call that they're on.
+import drafts
 import editing { Draft }
 import widgets/relative_time { RelativeTime }
 import ../../share/catalog { Catalog }
@@ -61,6 +62,7 @@ view NewCallForm(catalog: Catalog, on.logged: Int) {
       await on.logged(number)
     }
   >
+    <drafts.Autosave name="new call"/>
     <CallFields catalog={catalog} call={edit @draft}/>
     <footer>
       <button class="primary">"Log this call"</button>
