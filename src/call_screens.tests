@@ -126,3 +126,14 @@ test "a call that's half logged is still there after a look at the findings" {
     expect lead.send(Server.call_log.one(1)).details == details(lead, "Restarts", ["C wire", "4.2"])
   })
 }
+
+test "a retired answer that's cleared by a slip can be put back" {
+  play(() => {
+    lead = add_lists()
+    log(lead, 1, "Restarts", ["C wire"])
+    retire(lead, "C wire")
+    tab = lead.open_tab("/calls/1")
+    for step in ["Two wires", "C wire (retired)", "4.2", "Save changes"] { tab.click(step) }
+    expect lead.send(Server.call_log.one(1)).details == details(lead, "Restarts", ["C wire", "4.2"])
+  })
+}
