@@ -137,3 +137,39 @@ test "a retired answer that's cleared by a slip can be put back" {
     expect lead.send(Server.call_log.one(1)).details == details(lead, "Restarts", ["C wire", "4.2"])
   })
 }
+
+// The server takes a choice if the call already has it, or if it and its trait are both in use.
+test "whatever is clicked, a correction offers just what the server would take" (
+  retired_places: List<u8>,
+  clicked_places: List<u8>,
+) {
+  names: [Str] = ["Restarts", "No heat", "C wire", "Two wires", "4.1", "4.2", "Wiring", "Version"]
+  (choices, saved) = (names[..6], ["Restarts", "C wire"])
+  retired = retired_places.map(place => names[Int(place) % names.size])
+  acceptable = choices.filter(name => {
+    trait_name = if name.contains("wire") {
+      "Wiring"
+    } else if name.has('.') {
+      "Version"
+    } else {
+      ""
+    }
+
+    saved.has(name) or not (retired.has(name) or retired.has(trait_name))
+  })
+
+  play(() => {
+    lead = add_lists()
+    log(lead, 1, "Restarts", ["C wire"])
+    for name in names.filter(it => retired.has(it)) { retire(lead, name) }
+    tab = lead.open_tab("/calls/1")
+    labels = acceptable.map(it => if retired.has(it) { "{it} (retired)" } else { Text(it) })
+    expect tab.texts(css(".options label:not(.unknown)")) == labels
+
+    clickable = labels + ["Wiring unknown"]
+    for place in clicked_places[..min(4, clicked_places.size)] {
+      tab.click(clickable[Int(place) % clickable.size])
+      expect tab.texts(css(".options label:not(.unknown)")) == labels
+    }
+  })
+}
