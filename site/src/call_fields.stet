@@ -3,12 +3,13 @@ import editing { Draft }
 import ../../share/catalog { Catalog, Choice, Trait }
 import ../../src/call_log { Details }
 
-// Something that's retired is only drawn while it's chosen, so that it can be kept or cleared.
-pub view CallFields(catalog: Catalog, edit call: Draft<Details>) {
+// Something that's retired is only drawn if the saved call has it, so that it can be kept, or while
+// it's chosen, so that it can be cleared.
+pub view CallFields(catalog: Catalog, edit call: Draft<Details>, saved: Details? = none) {
   <div class="question complaint" role="radiogroup" aria-label="Complaint">
     <span>"Complaint"</span>
     <div class="options">
-      for choice in offered(catalog.complaints, @call.complaint_id.value()) {
+      for choice in offered(catalog.complaints, [saved?.complaint_id, @call.complaint_id.value()]) {
         <label>
           <input
             type="radio"
@@ -23,8 +24,9 @@ pub view CallFields(catalog: Catalog, edit call: Draft<Details>) {
   </div>
   for i, answer in @call.answers {
     listed = catalog.find_trait(answer.trait_id.value() else continue) else continue
-    if not listed.is_retired or answer.value_id.value() is not none {
-      <TraitField listed={listed} value_id={edit @call.answers[i].value_id}/>
+    kept_ids = [saved_value(saved, listed), answer.value_id.value()]
+    if not listed.is_retired or kept_ids.any(id => id is not none) {
+      <TraitField listed={listed} kept_ids={kept_ids} value_id={edit @call.answers[i].value_id}/>
     }
   }
   <div class="question">
@@ -38,7 +40,7 @@ pub view CallFields(catalog: Catalog, edit call: Draft<Details>) {
   </div>
 }
 
-view TraitField(listed: Trait, edit value_id: Draft<Int?>) {
+view TraitField(listed: Trait, kept_ids: [Int?], edit value_id: Draft<Int?>) {
   <div class="question" role="radiogroup" aria-label={listed.name}>
     <span>
       {listed.name}
@@ -55,7 +57,7 @@ view TraitField(listed: Trait, edit value_id: Draft<Int?>) {
         />
         "Unknown"
       </label>
-      for choice in offered(listed.values, @value_id.value()) {
+      for choice in offered(listed.values, kept_ids, is_closed: listed.is_retired) {
         <label>
           <input type="radio" name="trait-{listed.id}" checked={edit @value_id} value={choice.id}/>
           <Name choice={choice}/>
@@ -65,8 +67,12 @@ view TraitField(listed: Trait, edit value_id: Draft<Int?>) {
   </div>
 }
 
-fn offered(choices: [Choice], chosen_id: Int?) -> List<Choice> {
-  choices.filter(choice => not choice.is_retired or choice.id == chosen_id)
+fn saved_value(saved: Details?, listed: Trait) -> Int? {
+  (try saved).answers.first_where(it => it.trait_id == listed.id)?.value_id
+}
+
+fn offered(choices: [Choice], kept_ids: [Int?], is_closed: Bool = false) -> List<Choice> {
+  choices.filter(choice => kept_ids.has(choice.id) or not (choice.is_retired or is_closed))
 }
 
 view Name(choice: Choice) {

@@ -70,7 +70,7 @@ view CallEditor(catalog: Catalog, call: LoggedCall) {
     }
   >
     <drafts.Autosave name="correction"/>
-    <CallFields catalog={catalog} call={edit @draft}/>
+    <CallFields catalog={catalog} call={edit @draft} saved={call.details}/>
     <footer>
       <button class="primary">"Save changes"</button>
       <button type="button" class="ghost danger end" on.click={delete()}>"Delete this call"</button>
