@@ -1,5 +1,5 @@
 import test_tabs { css }
-import server/scenarios
+import server/scenarios { wait }
 import ./account { joined, signed_in }
 import ./desk { log }
 import ./findings
@@ -67,5 +67,28 @@ test "three pairs are shown at first, and more on request" {
     tab.click(css("#pairs > button"))
     more = tab.texts(css("#pairs h3"))
     expect first.size == 3 and more.size > 3 and more[..3] == first[..]
+  })
+}
+
+test "a pattern that only the sample shows goes when the sample does" {
+  play(() => {
+    (lead, ann) = (signed_in("lead"), joined("ann"))
+    lead.send(Server.samples.set_up(true))
+    log(ann, 1, "Restarts", ["No C-wire", "4.2"])
+    tab = ann.open_tab("/calls/901")
+    expect tab.has_text(css(".pattern"), "The figures include 900 made-up calls.")
+    lead.send(Server.samples.remove())
+    wait(3s)
+    expect tab.count(css(".pattern")) == 0
+  })
+}
+
+test "a week's figures own up to just that week's made-up calls" {
+  play(() => {
+    lead = signed_in("lead")
+    lead.send(Server.samples.set_up(true))
+    tab = lead.open_tab("/?period=week")
+    expect tab.is_visible("In all, it's 23 of 103 calls (22%).")
+    expect tab.texts(css(".status")) == ["The figures include 103 made-up calls."]
   })
 }
