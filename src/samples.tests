@@ -1,5 +1,5 @@
 import test_tabs { css }
-import server/scenarios { wait }
+import server/scenarios { day, move_clock, wait }
 import ./account { joined, signed_in }
 import ./desk { log }
 import ./findings
@@ -90,5 +90,39 @@ test "a week's figures own up to just that week's made-up calls" {
     tab = lead.open_tab("/?period=week")
     expect tab.is_visible("In all, it's 23 of 103 calls (22%).")
     expect tab.texts(css(".status")) == ["The figures include 103 made-up calls."]
+  })
+}
+
+// Returns the warnings that are due on figures from the last so many days, once the sample is
+// `age` days old. Its 900 calls are 97 minutes apart.
+fn warnings_due(days: Int, age: Int) -> List<Text> {
+  count = ((days - age) * 24 * 60 / 97).clamp(0, 900)
+  if count == 0 { [] } else { ["The figures include {count} made-up calls."] }
+}
+
+test "every screen's figures say just how many made-up calls they rest on" {
+  (age, is_removed) = (each(0, 8, 40), each(false, true))
+  play(() => {
+    signed_in("lead").send(Server.samples.set_up(true))
+    move_clock(day * age)
+    (lead, ann) = (signed_in("lead"), joined("ann"))
+    log(ann, 1, "Restarts", ["No C-wire", "4.2"])
+    screens = [
+      ("/?period=week", 7), ("/?period=quarter", 90), ("/", 1000), ("/compare?period=week", 7),
+      ("/compare?period=month", 30), ("/compare", 1000), ("/calls/901", 1000),
+    ]
+
+    tabs = screens.map(((address, _)) => ann.open_tab(address))
+    if is_removed { lead.send(Server.samples.remove()) }
+    wait(5s)
+    for at, tab in tabs {
+      expect tab.texts(css(".status"))
+        == if is_removed { [] } else { warnings_due(screens[at].1, age) }
+
+      // One real call can't be evidence of anything.
+      if is_removed {
+        expect tab.count(css(".pattern, .finding, .verdict .badge")) == 0
+      }
+    }
   })
 }
