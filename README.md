@@ -33,6 +33,7 @@ Of particular saves:
 
 Of the report, the grid and the pattern that the server sends, for any saved rows (src/findings_spec.stet and src/comparing_spec.stet):
 - They count just the period's calls, or all of them for a pattern, and compare just the traits that aren't retired.
+- Each says how many of those calls are made up.
 - The counts on both sides are right, and a call whose trait is unknown is on neither.
 - A value is listed exactly when it has five calls on each side and a raised share. A pair is listed exactly when it has those, and a higher share and a wider gap than each of its traits alone.
 - A pair is never listed unless each of its values has also been seen with a different partner.

@@ -12,13 +12,15 @@ import ./state { State }
 
 pub data Cell { pair: Pair, evidence: Evidence }
 
-// `left_out` is how many calls lack one of the traits, or both.
+// `left_out` is how many calls lack one of the traits, or both, and `sample_count` is how many of
+// the period's calls are made up.
 pub data Crossing {
   complaint: Choice,
   rows: Trait,
   columns: Trait,
   cells: List<Cell>,
   left_out: Int,
+  sample_count: Int,
 }
 
 // A trait that isn't given, or has been retired, is replaced by the first that's free. The result
@@ -41,13 +43,15 @@ export query grid(
 
   claim if succeeds and result is some(found) {
     has_just_its_cells(found, findings.basis(db, found.complaint.id, period, now))
+      and found.sample_count == findings.samples_in(db, period, now)
   }
 
   traits = lists.active_traits(db)
   complaint = try findings.choose(lists.choices(db, :complaints), complaint_id)
   (rows, columns) = try choose_two(traits, rows_id, columns_id)
 
-  observations = findings.observe(access.calls_in(db, user, period, now), complaint.id)
+  logged = access.calls_in(db, user, period, now)
+  observations = findings.observe(logged, complaint.id)
   pairs = comparing.pairs_of(observations, rows.id, columns.id)
   comparison_count = findings.count_comparisons(traits)
   Crossing {
@@ -56,6 +60,7 @@ export query grid(
     columns,
     cells: pairs.map(pair => Cell { pair, evidence: evidence.for_pair(pair, comparison_count) }),
     left_out: observations.count(it => not (it.setup.has(rows.id) and it.setup.has(columns.id))),
+    sample_count: findings.count_samples(logged),
   }
 }
 

@@ -231,6 +231,7 @@ fn Desk.report(self, chosen: Choice, period: Period) -> Report {
     complaints: complaints.filter(it => not (it.complaint.is_retired and it.calls == 0)),
     chosen,
     overall: study.tally(_ => true),
+    sample_count: study.calls.count(it => it.agent_id is none),
     comparison_count: study.comparison_count(),
     headline: in_order((pairs + singles).filter(it => it.evidence != :weak)).first_where(_ => true),
     pairs,
@@ -271,7 +272,11 @@ test "a call fits the pattern that the model finds for it" (seed: u32) {
       if call.complaint_id != complaint.id { continue }
       fitting = known.first_where(it => meets(call, it.conditions))
       expect findings.pattern_of(fake_user("agent 0"), db, now, at + 1)
-        == fitting.map(finding => Pattern { complaint_id: complaint.id, finding })
+        == fitting.map(finding => Pattern {
+          complaint_id: complaint.id,
+          finding,
+          sample_count: report.sample_count,
+        })
     }
   }
 }

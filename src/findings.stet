@@ -25,11 +25,12 @@ pub data Finding {
 pub data ComplaintCount { complaint: Choice, calls: Int }
 
 // The lists have the strongest first. `headline` is the strongest of all, unless that could be
-// luck.
+// luck. `sample_count` is how many of the calls that it counts are made up.
 pub data Report {
   complaints: List<ComplaintCount>,
   chosen: Choice,
   overall: Tally,
+  sample_count: Int,
   comparison_count: Int,
   headline: Finding?,
   pairs: List<Finding>,
@@ -49,6 +50,7 @@ export query report(
   claim if succeeds and result is some(found) {
     is_chosen(db, complaint_id, found.chosen)
       and found.comparison_count == comparisons_in(db)
+      and found.sample_count == samples_in(db, period, now)
       and counts_overall(found, basis(db, found.chosen.id, period, now))
   }
 
@@ -81,6 +83,7 @@ export query report(
     complaints: count_complaints(complaints, logged),
     chosen,
     overall: Tally { calls: observations.size, hits: observations.count(it => it.is_hit) },
+    sample_count: count_samples(logged),
     comparison_count: count_comparisons(traits),
     headline: headline_of(pairs + singles),
     pairs,
@@ -94,7 +97,7 @@ fn headline_of(found: [Finding]) -> Finding? {
   strongest_first(found).first_where(it => it.evidence != :weak)
 }
 
-pub data Pattern { complaint_id: Int, finding: Finding }
+pub data Pattern { complaint_id: Int, finding: Finding, sample_count: Int }
 
 // Returns the strongest finding that a call fits, if there's strong evidence for it. Half of a pair
 // doesn't count, since that value may be harmless without the other.
@@ -105,11 +108,14 @@ export query pattern_of(user: User, db: State, now: Now, number: Int) -> Pattern
       and (result is none or result?.complaint_id == saved.complaint_id)
   }
 
+  claim if succeeds and result is some(found) { found.sample_count == samples_in(db, :ever, now) }
+
   call = access.call(db, user, number)
-  observations = observe(access.calls_in(db, user, :ever, now), call.complaint_id)
+  logged = access.calls_in(db, user, :ever, now)
+  observations = observe(logged, call.complaint_id)
   known = known_patterns(observations, lists.active_traits(db))
   finding = try strongest_first(known).first_where(it => fits(call, it))
-  Pattern { complaint_id: call.complaint_id, finding }
+  Pattern { complaint_id: call.complaint_id, finding, sample_count: count_samples(logged) }
 }
 
 fn known_patterns(observations: [Observation], traits: [Trait]) -> List<Finding> {
@@ -154,6 +160,10 @@ fn count_complaints(complaints: [Choice], logged: [(Int, Call)]) -> List<Complai
       calls: logged.count(((_, call)) => call.complaint_id == complaint.id),
     })
     .filter(it => it.calls > 0 or not it.complaint.is_retired)
+}
+
+pub fn count_samples(logged: [(Int, Call)]) -> Int {
+  logged.count(((_, call)) => call.agent_id is none)
 }
 
 pub fn observe(logged: [(Int, Call)], complaint_id: Int) -> List<Observation> {

@@ -17,6 +17,10 @@ pub spec fn basis(db: State, complaint_id: Int, period: Period, now: Moment) -> 
   }
 }
 
+pub spec fn samples_in(db: State, period: Period, now: Moment) -> Int {
+  access.logged_in(db, period, now).count(((_, call)) => call.agent_id is none)
+}
+
 spec fn basis_of(calls: [Observation], traits: [Trait]) -> Basis {
   Basis { calls, trait_ids: traits.map(it => it.id), comparison_count: count_comparisons(traits) }
 }

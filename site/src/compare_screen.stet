@@ -26,7 +26,7 @@ view CompareScreen(
       <hgroup>
         <h1>"Compare two traits"</h1>
         <p>"Pick a square to see whether that pair is listed, and why."</p>
-        <SampleNotice/>
+        if @found is some(grid) { <SampleNotice count={grid.sample_count}/> }
       </hgroup>
       <PeriodSelect period={@period} on.change={@period = value}/>
     </header>

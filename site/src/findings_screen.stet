@@ -21,7 +21,7 @@ view FindingsScreen(complaint: Int? = none, edit period: Period = :ever) at "/" 
       <header>
         <hgroup>
           <h1>"What sets “{report.chosen.name}” apart?"</h1>
-          <SampleNotice/>
+          <SampleNotice count={report.sample_count}/>
         </hgroup>
         <PeriodSelect period={@period} on.change={@period = value}/>
       </header>

@@ -46,8 +46,8 @@ pub view Welcome(is_lead: Bool, is_untouched: Bool) {
   </div>
 }
 
-pub view SampleNotice() {
-  live sample_count = Server.samples.count()
+// `count` has to come in the same reply as the figures, or it may be about other calls.
+pub view SampleNotice(count: Int) {
   live me = Server.account.me()
 
   action remove() {
@@ -63,8 +63,6 @@ pub view SampleNotice() {
       await Server.samples.remove()
     }
   }
-
-  count = @sample_count else 0
 
   if count == 0 { return }
   <p class="row muted">

@@ -1,15 +1,21 @@
 // Tells an agent when a call fits something that the team has already found.
 import ../../share/catalog { Catalog }
 import ../../src/findings { Pattern }
+import ../../src/samples
 import ./getting_started { SampleNotice }
 import ./wording
 
 pub view PatternNote(catalog: Catalog, number: Int) {
   var found: Pattern? = none
+  live sample_count = Server.samples.count()
 
-  // This asks once. A live value would have the server compare every call again, for every agent,
-  // whenever anyone saved. The note is only a hint, so a failure shouldn't alarm anyone.
+  // This asks once, and again if the sample is removed. A live value would have the server compare
+  // every call again, for every agent, whenever anyone saved. The note is only a hint, so a failure
+  // shouldn't alarm anyone.
   task look {
+    run while @sample_count is not none
+    restart on @sample_count
+
     @found = await Server.findings.pattern_of(number) catch _ { none }
   }
 
@@ -20,7 +26,7 @@ pub view PatternNote(catalog: Catalog, number: Int) {
       <p>
         "With {finding.conditions.map(it => wording.describe(catalog, it)).join(" and ")}, “{catalog.name_of(pattern.complaint_id)}” is {wording.percent(finding.contrast.inside)}% of calls, against {wording.percent(finding.contrast.outside)}% elsewhere."
       </p>
-      <SampleNotice/>
+      <SampleNotice count={pattern.sample_count}/>
       <a href="/?complaint={pattern.complaint_id}">"See the findings"</a>
     </div>
   }
