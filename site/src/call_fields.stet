@@ -5,7 +5,7 @@ import ../../src/call_log { Details }
 
 // Something that's retired is only drawn if the saved call has it, so that it can be kept, or while
 // it's chosen, so that it can be cleared.
-pub view CallFields(catalog: Catalog, edit call: Draft<Details>, saved: Details? = none) {
+pub view CallFields(catalog: Catalog, edit call: Draft<Details>, saved: read Details? = none) {
   <div class="question complaint" role="radiogroup" aria-label="Complaint">
     <span>"Complaint"</span>
     <div class="options">
@@ -67,7 +67,7 @@ view TraitField(listed: Trait, kept_ids: [Int?], edit value_id: Draft<Int?>) {
   </div>
 }
 
-fn saved_value(saved: Details?, listed: Trait) -> Int? {
+fn saved_value(saved: read Details?, listed: Trait) -> Int? {
   (try saved).answers.first_where(it => it.trait_id == listed.id)?.value_id
 }
 
