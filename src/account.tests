@@ -63,3 +63,16 @@ test "people choose the name that the team sees" with scenarios, test_tabs {
     expect lead.send(Server.account.me()) == Me { name: "Lee Park", is_lead: true }
   })
 }
+
+test "an agent can't pass their calls off as another's, or as samples, by changing their name"
+    with scenarios {
+  play(() => {
+    (_, bo) = (joined("ann"), joined("bo"))
+    names: List<UserName> = ["ann", "Support lead", "Sample"]
+    for name in names {
+      expect bo.send(Server.account.rename(Edit.of("bo", name))) fails e and e.kind is :invalid
+    }
+
+    expect bo.send(Server.account.me()).name == "bo"
+  })
+}
