@@ -9,7 +9,7 @@ pub data Me { name: UserName, is_lead: Bool }
 
 pub fn name_of(db: State, user_id: Str) -> UserName { db.names.get(user_id) else "Someone" }
 
-pub fn author_of(db: State, call: Call) -> Text { name_of(db, call.agent_id else return "Sample") }
+pub fn author_of(db: State, call: Call) -> Text { name_of(db, call.agent_id else return state.sample_author) }
 
 export query me(user: User, db: State) -> Me {
   Me { name: name_of(db, user.id), is_lead: roles.is_lead(user.role) }

@@ -6,6 +6,13 @@ pub fn changes_only_own_name(before: State, after: State, user_id: Str) -> Bool 
   after.names.all_changes(before.names, (id, _, _) => id == user_id)
 }
 
+pub fn gives_only_own_names(before: State, after: State) -> Bool {
+  after.names.all_changes(before.names, (id, _, new_name) => {
+    name = new_name else return true
+    after.is_own_name(id, name)
+  })
+}
+
 pub fn leaves_lists_alone(before: State, after: State) -> Bool {
   after.entries.all_changes(before.entries, (_, _, _) => false)
 }

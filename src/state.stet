@@ -6,6 +6,7 @@ import server/private_rows { Private }
 import server/saved_state
 import server/store
 import ../share/catalog { EntryName }
+import ./naming
 import ./roles { Role }
 import ./rules
 
@@ -81,6 +82,17 @@ pub fn State.offers(self, list: ListId, id: Int) -> Bool {
 
 pub fn State.offers_value(self, trait_id: Int, value_id: Int) -> Bool {
   @offers(:traits, trait_id) and @offers(:values_of(trait_id), value_id)
+}
+
+// What a sample call shows in place of an agent's name.
+pub const sample_author = "Sample"
+
+// Whether the name would tell this person's calls from everyone else's, and from the sample.
+pub fn State.is_own_name(self, user_id: Str, name: Str) -> Bool {
+  key = naming.key(name)
+  not key.is_empty()
+    and key != naming.key(sample_author)
+    and @names.all().to_list().all(((id, theirs)) => id == user_id or naming.key(theirs) != key)
 }
 
 pub const database = saved_state.Database<State>.new()
@@ -167,5 +179,11 @@ pub State is saved_state.Stored {
       is_lead or rules.changes_only_own_name(before, after, user_id),
     )
     proved require kept_names
+
+    kept_apart = tx.keeps_rule(
+      "nobody is given a name that's someone else's",
+      rules.gives_only_own_names(before, after),
+    )
+    proved require kept_apart
   }
 }

@@ -37,6 +37,19 @@ test "only a lead can set someone else's name" {
   expect is_allowed("bo", Role.lead.rank(), current => current.names.put("ann", "Ann"))
 }
 
+test "nobody is given a name that reads as someone else's, or as the sample's" {
+  rank = Role.lead.rank()
+  name: UserName = each("Ann Lee", "ANN  LEE ", "Ann\u{a0}Lee\u{200b}", "sample")
+  for other in [name, "Ann Leek"] {
+    is_accepted = is_allowed("lee", rank, db => {
+      db.names.put("ann", "Ann Lee")
+      db.names.put("bo", other)
+    })
+
+    expect is_accepted == (other == "Ann Leek")
+  }
+}
+
 test "an entry is never erased, or moved to another list" {
   rank = Role.lead.rank()
   expect is_allowed("lee", rank, db => db.entries.put(1, Entry {
