@@ -23,6 +23,7 @@ What's saved:
 - Retiring something never erases it, from the lists or from a call.
 - Nothing that's retired can be newly put on a call.
 - No two entries in one list have the same name, whatever their capitals.
+- Nobody is given a name that reads as someone else's, or as "Sample", whatever its capitals and spacing.
 - No value is called "Unknown".
 - A call is dated when it's logged, and can't be backdated. Only sample calls are spread over the past.
 - A deleted call's number is never used again.

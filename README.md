@@ -23,7 +23,7 @@ Of every change that the server can make (src/state.stet):
 - A call is dated when it's logged, and a sample call no later than when it's loaded. Its author and time never change, its note is deleted with it, and its number is never used again.
 - Whatever is newly put on a call is on its list, and isn't retired.
 - Only a lead can add, rename or retire a complaint, a trait or a value, and none is ever erased. No value is ever given the name "Unknown".
-- Only a lead can set someone else's name.
+- Only a lead can set someone else's name. Nobody is given a name that matches another's, or "Sample". What counts as a match is only tested, and lookalike letters of two alphabets don't.
 
 Those rules are also checked on every save. They aren't checked of rows that were already saved, as in a backup.
 

@@ -9,7 +9,9 @@ pub data Me { name: UserName, is_lead: Bool }
 
 pub fn name_of(db: State, user_id: Str) -> UserName { db.names.get(user_id) else "Someone" }
 
-pub fn author_of(db: State, call: Call) -> Text { name_of(db, call.agent_id else return state.sample_author) }
+pub fn author_of(db: State, call: Call) -> Text {
+  name_of(db, call.agent_id else return state.sample_author)
+}
 
 export query me(user: User, db: State) -> Me {
   Me { name: name_of(db, user.id), is_lead: roles.is_lead(user.role) }
@@ -20,8 +22,17 @@ export query has_accounts(_user: User?, db: State) -> Bool by anyone { db.names.
 
 export mutation rename(user: User, edit db: State, name: Edit<UserName>) -> UserName {
   new_name = name.over(name_of(db, user.id))
-  db.names.put(user.id, new_name)
+  set_name(edit db, user.id, new_name)
   new_name
+}
+
+// A call shows only its author's name, so no two people may share one.
+pub fn set_name(edit db: State, user_id: Str, name: UserName) {
+  if not db.is_own_name(user_id, name) {
+    fail calls.invalid("That name couldn't be told from another on a call. Please add to it.")
+  }
+
+  db.names.put(user_id, name)
 }
 
 export mutation sign_in(edit session: Session, email: Text, password: Password) by anyone {

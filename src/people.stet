@@ -21,8 +21,23 @@ pub fn add_first_lead() {
     "ADMIN_PASSWORD",
     database,
     Role.lead.rank(),
-    (draft, lead) => { draft.state.names.insert(lead.id, "Support lead") },
+    (draft, lead) => {
+      draft.state.names.insert(lead.id, name_for_lead(draft.state, lead.id))
+    },
   )
+}
+
+// This can't fail, since it's the way back in when no lead can sign in.
+fn name_for_lead(db: State, id: Str) -> UserName {
+  claim db.is_own_name(id, result)
+
+  var name: UserName = "Support lead", number = 1
+  while not db.is_own_name(id, name) {
+    number += 1
+    name = UserName.of("Support lead {number}") else panic("it's short")
+  }
+
+  name
 }
 
 pub data Person {
@@ -61,7 +76,7 @@ Invitation is backend.Change {
   fn save(self, staff: Staff, edit db: State, edit tx: Tx) {
     member = password_reset.invite(edit tx, @email, members.as_staff(staff), database)
     members.set_role(edit tx, member.id, @role.rank(), members.as_staff(staff), database)
-    db.names.put(member.id, @name)
+    account.set_name(edit db, member.id, @name)
   }
 }
 

@@ -1,5 +1,5 @@
 import test_tabs { open_tab }
-import server/scenarios { TestClient, anonymous, checkpoint }
+import server/scenarios { TestClient, anonymous, checkpoint, kill, start }
 import ./account { mailed_code, signed_in }
 import ./main { play }
 import ./people
@@ -56,5 +56,28 @@ test "a lead can disable another, even the first, but not themselves" with scena
     ann.send(Server.people.set_disabled(id_of(ann, "lead"), true))
     expect first.send(Server.people.list()) fails e and e.kind is :signed_out
     expect ann.send(Server.people.set_disabled(ann_id, true)) fails e and e.kind is :forbidden
+  })
+}
+
+test "a second Ann needs a name of her own, but an invitation can be sent again" with scenarios {
+  play(() => {
+    lead = signed_in("lead")
+    for _ in 0..2 {
+      lead.send(Server.people.invite("Ann", "ann@example.com", :agent))
+    }
+
+    expect lead.send(Server.people.invite("ANN", "roy@example.com", :agent)) fails e
+      and e.kind is :invalid
+    lead.send(Server.people.invite("Ann Roy", "roy@example.com", :agent))
+    expect lead.send(Server.people.list()).map(it => it.name) == ["Support lead", "Ann", "Ann Roy"]
+  })
+}
+
+test "a new ADMIN_EMAIL adds another lead, with a name of their own" with scenarios {
+  play(() => {
+    kill()
+    start(["ADMIN_EMAIL=lee@example.com"])
+    expect signed_in("lee").send(Server.people.list()).map(it => (copy it.name, it.role))
+      == [("Support lead", :lead), ("Support lead 2", :lead)]
   })
 }

@@ -37,9 +37,9 @@ test "only a lead can set someone else's name" {
   expect is_allowed("bo", Role.lead.rank(), current => current.names.put("ann", "Ann"))
 }
 
-test "nobody is given a name that reads as someone else's, or as the sample's" {
+test "nobody is given a name that reads as someone else's, or as the sample's, or as nothing" {
   rank = Role.lead.rank()
-  name: UserName = each("Ann Lee", "ANN  LEE ", "Ann\u{a0}Lee\u{200b}", "sample")
+  name: UserName = each("Ann Lee", "ANN  LEE ", "Ann\u{a0}Lee\u{200b}", "sample", "\u{ad}")
   for other in [name, "Ann Leek"] {
     is_accepted = is_allowed("lee", rank, db => {
       db.names.put("ann", "Ann Lee")
