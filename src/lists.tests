@@ -94,3 +94,13 @@ test "a trait isn't retired if another lead has renamed it since it was seen" wi
       and e.message.contains("changed since you saw it")
   })
 }
+
+test "a value isn't added again just because it's typed with an extra space" with scenarios {
+  play(() => {
+    lead = signed_in("lead")
+    wiring = lead.send(Server.lists.add(:traits, "Wiring"))
+    _ = lead.send(Server.lists.add(:values_of(wiring), "C wire"))
+    expect lead.send(Server.lists.add(:values_of(wiring), "C  wire")) fails e
+      and e.message == "“C wire” is already on this list."
+  })
+}
