@@ -1,3 +1,4 @@
+import random
 import test_tabs { BrowserTab, css }
 import server/scenarios { TestClient, anonymous }
 import ./account { joined, signed_in }
@@ -103,4 +104,37 @@ test "a value isn't added again just because it's typed with an extra space" wit
     expect lead.send(Server.lists.add(:values_of(wiring), "C  wire")) fails e
       and e.message == "“C wire” is already on this list."
   })
+}
+
+// Each of these is drawn as one space, or as nothing.
+const gaps: [Str] = [" ", "  ", "\t", "\u{a0}", " \u{200b}", "\u{ad} "]
+const unseen: [Str] = ["", "\u{200b}", "\u{ad}", "\u{200e}", "\u{feff}"]
+
+fn disguised(name: Str, edit rng: random.Rng) -> Text {
+  var typed = ""
+  for c in name.chars {
+    typed.add(unseen[rng.below(unseen.size)])
+    if c == ' ' {
+      typed.add(gaps[rng.below(gaps.size)])
+    } else {
+      typed.push_char(if rng.chance(0.5) { unicode.upper_char(c) } else { c })
+    }
+  }
+
+  typed
+}
+
+test "however names are typed, a list takes just those that read as new" (seed: u32) {
+  var rng = random.new(seed), db = state.empty(), taken = Set.of(["unknown"])
+  names: [Str] = ["c wire", "cwire", "no c wire", "unknown"]
+  list = ListId.values_of(add_entry(edit db, :traits, "Wiring"))
+  for _ in 0..6 {
+    name = names[rng.below(names.size)]
+    typed = disguised(name, edit rng)
+    if taken.add(name) {
+      expect add_entry(edit db, list, typed) succeeds
+    } else {
+      expect add_entry(edit db, list, typed) fails _
+    }
+  }
 }
