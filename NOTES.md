@@ -22,7 +22,7 @@ What's saved:
 - A call has one listed complaint, and at most one listed value for each trait.
 - Retiring something never erases it, from the lists or from a call.
 - Nothing that's retired can be newly put on a call.
-- No two entries in one list have the same name, whatever their capitals.
+- No two entries in one list have the same name, whatever their capitals, spacing or invisible characters.
 - Nobody is given a name that reads as someone else's, or as "Sample", whatever its capitals and spacing.
 - No value is called "Unknown".
 - A call is dated when it's logged, and can't be backdated. Only sample calls are spread over the past.

@@ -57,7 +57,7 @@ No proof covers a request that panics. They all trust Stet's libraries to store 
 - That nothing is listed twice, the order of ties, and which complaints and traits are offered or chosen by default. src/drawn_desks.tests compares whole reports, grids and patterns with a slow model.
 - That a valid change is accepted, that a correction saves what was typed, and that a note is saved as it was written.
 - That the table of calls filters, sorts and searches rightly, and has the calls that a finding counts.
-- That names are unique, which the store checks on every save, and that the sample only loads while the lists are empty.
+- That a list's names are unique, and that the sample only loads while the lists are empty.
 - That no reply gives away an email address, that visitors are refused, and all about accounts.
 - The rest of the page, including stale screens, lost replies and restarts.
 

@@ -4,6 +4,7 @@ import unicode
 import server/backend { Staff, User }
 import ../share/catalog { Catalog, Choice, EntryName, Trait }
 import ./access
+import ./naming
 import ./state { Entry, State }
 
 pub type ListId = state.ListId
@@ -110,18 +111,19 @@ export mutation set_retired(lead: Staff, edit db: State, seen: Seen<Choice>, is_
 
 // Returns the name as it's to be saved, unless the entry `id` can't have it.
 fn free_name(db: State, list: ListId, id: Int, typed: Str) -> EntryName {
-  claim if succeeds and list is :values_of(_) { unicode.name_key(result) != "unknown" }
+  claim if succeeds and list is :values_of(_) { naming.key(result) != "unknown" }
 
   name = EntryName.of(Text(unicode.trim(typed))) else fail calls.invalid("Enter a name.")
-  key = unicode.name_key(name)
+  key = naming.key(name)
+  if key.is_empty() { fail calls.invalid("Enter a name.") }
 
   // Such a value would be compared like any other, and so bring back the calls that are left out.
   if list is :values_of(_) and key == "unknown" {
     fail calls.invalid("Every trait can already be left unknown.")
   }
 
-  if db.entries.find(it => it.name, (list.index_key(), key)) is some((other_id, other))
-      and other_id != id {
+  if choices(db, list).first_where(it => it.id != id and naming.key(it.name) == key)
+      is some(other) {
     if other.is_retired {
       fail calls.invalid("“{other.name}” is retired. You can restore it.")
     }

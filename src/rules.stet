@@ -1,5 +1,5 @@
 // What each rule in `State.rules` tests, given the State before a change and after it.
-import unicode
+import ./naming
 import ./state { Call, State }
 
 pub fn changes_only_own_name(before: State, after: State, user_id: Str) -> Bool {
@@ -27,7 +27,7 @@ pub fn names_no_value_unknown(before: State, after: State) -> Bool {
   after.entries.all_new_values(
     before.entries,
     entry => (entry.list, entry.name),
-    ((list, name)) => list is not :values_of(_) or unicode.name_key(name) != "unknown",
+    ((list, name)) => list is not :values_of(_) or naming.key(name) != "unknown",
   )
 }
 

@@ -1,10 +1,10 @@
 // Ready-made lists for a new desk, and made-up calls to try the app with.
 import calls
 import random
-import unicode
 import server/backend { Staff, Tx, User }
 import ./call_log { Answer }
 import ./lists
+import ./naming
 import ./state { Call, Setup, State }
 
 const usual_complaints: [Str] = [
@@ -133,7 +133,7 @@ spec fn adds_no_unknown(before: State, after: State) -> Bool {
     identical(after.entries.row(id), before.entries.row(id))
       or (before.entries.row(id) is none
         and after.entries.row(id) is some(entry)
-        and (entry.list is not :values_of(_) or unicode.name_key(entry.name) != "unknown"))
+        and (entry.list is not :values_of(_) or naming.key(entry.name) != "unknown"))
   }
 }
 

@@ -28,6 +28,8 @@ pub fn ListId.index_key(self) -> Text {
 // renamed or retired without touching them.
 pub data Entry { list: ListId, name: EntryName, is_retired: Bool = false }
 
+// `name` only allows for capitals. Saved names may differ in just their spacing, so it can't use
+// naming.key.
 pub data EntryIndexes { list: store.Index<Text>, name: store.Index<(Text, Text)> }
 
 pub EntryIndexes is store.Indexes<Int, Entry> {
