@@ -91,3 +91,18 @@ test "the form lists an agent's own five latest calls" {
       == ["No heat", "Restarts", "Restarts", "Restarts", "Restarts"]
   })
 }
+
+test "every filter of a large desk can be ticked at once, but a far longer search is refused" {
+  play(() => {
+    lead = add_lists()
+    values = List.filled_by(30 * 12, i => "{trait_filter(100 + i / 12)}:{200 + i}")
+    agents = List.filled_by(200, i => "agent:m{i.zero_pad(32)}")
+    largest = Query { filter: (values + agents).join(","), search: "word ".repeat(200) }
+    expect lead.send(Server.call_search.list(largest)).total == 0
+
+    long = "a,".repeat(10_000)
+    for query in [Query { search: long }, Query { filter: long }, Query { sort: long }] {
+      expect lead.send(Server.call_search.list(query)) fails e and e.kind is :invalid
+    }
+  })
+}
