@@ -1,6 +1,6 @@
 #!/usr/bin/env python3
 """Logs a busy desk's calls through the built server, from many connections at once, and checks
-the findings against its own count. To try another size, set CALLS."""
+the findings against its own count, and that no large request holds the server up. To try another size, set CALLS."""
 import http.client
 import json
 import os
@@ -21,7 +21,7 @@ class Client:
         self.connection = http.client.HTTPConnection("127.0.0.1", int(os.environ["PORT"]), timeout=60)
         self.cookie = cookie
 
-    def call(self, export, **arguments):
+    def post(self, export, arguments):
         headers = {
             "content-type": "application/json",
             "cookie": self.cookie,
@@ -29,7 +29,10 @@ class Client:
         }
         self.connection.request("POST", f"/_calls/{export}", json.dumps(arguments), headers)
         reply = self.connection.getresponse()
-        body = reply.read()
+        return reply, reply.read()
+
+    def call(self, export, **arguments):
+        reply, body = self.post(export, arguments)
         assert reply.status < 300, (export, reply.status, body)
         self.cookie = reply.getheader("set-cookie", self.cookie).split(";")[0]
         return json.loads(body or "null")
@@ -93,11 +96,47 @@ def check(lead):
     assert report["headline"]["contrast"] == expected
 
 
+def swollen(value):
+    """Yields a copy for each text or list in the value, with that one as large as a request may be."""
+    if isinstance(value, dict):
+        for name, part in value.items():
+            yield from (value | {name: large} for large in swollen(part))
+    elif isinstance(value, list):
+        yield [{"trait_id": 1000 + i, "value_id": None} for i in range(40_000)]
+    elif isinstance(value, str):
+        for item in ["w{} ", "w{},", "w{}:1,", "complaint:{},", "agent:{},"]:
+            yield "".join(item.format(i) for i in range(100_000))
+
+
+def check_large_requests(lead):
+    """Tries each export that an agent can send a text or a list to."""
+    number = lead.call("call_log/add", details={"complaint_id": 1, "answers": [], "note": ""})
+    details = lead.call("call_log/one", number=number)["details"]
+    name = lead.call("account/me")["name"]
+    requests = {
+        "call_search/list": {"query": {"search": "", "filter": "", "sort": "", "page": 1, "page_size": 25}},
+        "call_log/add": {"details": details},
+        "call_log/update": {"number": number, "change": {"was": details, "now": details}},
+        "call_log/delete": {"number": number, "seen": details},
+        "account/rename": {"name": {"was": name, "now": name}},
+    }
+    for export, arguments in requests.items():
+        for large in swollen(arguments):
+            start = time.monotonic()
+            reply, _ = Client(lead.cookie).post(export, large)
+            seconds = time.monotonic() - start
+            assert reply.status < 500 and reply.status != 413 and seconds < 2, (export, reply.status, seconds)
+
+        lead.call(export, **arguments)  # It was well formed, so the large ones were really read.
+
+
 with tempfile.TemporaryDirectory() as folder:
     settings = {"DATA": f"{folder}/data", "ADMIN_EMAIL": LOGIN["email"], "ADMIN_PASSWORD": LOGIN["password"]}
     server = subprocess.Popen([os.environ["PROGRAM"]], env=os.environ | settings, stderr=subprocess.DEVNULL)
     try:
-        check(sign_in())
+        lead = sign_in()
+        check(lead)
+        check_large_requests(lead)
     finally:
         server.kill()
         server.wait()
