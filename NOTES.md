@@ -38,6 +38,7 @@ What's shown:
 - Findings are ordered by their evidence, then by their gap, and then by when their values were added. The headline is the first of them all, whether it's a pair or a single value, unless that could be chance.
 - A gap is shown as the difference of the two rounded shares. What's listed is decided on the exact ones, so a pair can seem to tie with a trait that it just beats.
 - A retired trait is no longer compared. A retired value or complaint still is, and an edit may keep any of them.
+- A search of the calls, with its filters, can be up to 16,000 bytes long.
 - A period counts back from now, in days of 24 hours.
 - A call fits a known pattern if it matches a finding that has strong evidence over all time. Half of a strong pair doesn't count.
 - What's entered for a call stays in that browser until it's saved or discarded, or the agent signs out. That includes its note.

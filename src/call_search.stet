@@ -1,4 +1,5 @@
 // Finding calls, for the table of them.
+import calls
 import fields
 import text_search
 import extra/data_table { Query, ServerPage }
@@ -23,7 +24,15 @@ pub data CallRow {
 
 pub CallRow is fields.Fields
 
+// Reading a Query takes time that grows with the square of its length. This is enough to tick every
+// filter on a desk with 200 agents, and 30 traits of 12 values each.
+const most_query_bytes = 16_000
+
 export query list(user: User, db: State, now: Now, query: Query) -> ServerPage<CallRow> {
+  if query.search.size + query.filter.size + query.sort.size > most_query_bytes {
+    fail calls.invalid("That search is too long. Try fewer words or filters.")
+  }
+
   wanted = Wanted.read(db, query)
   var found = wanted.allowed(access.calls_in(db, user, wanted.period, now))
   if not wanted.words.is_empty() {
