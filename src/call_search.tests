@@ -106,3 +106,11 @@ test "every filter of a large desk can be ticked at once, but a far longer searc
     }
   })
 }
+
+test "a call is found by its number, typed as the table shows it" {
+  play(() => {
+    lead = add_lists()
+    log(lead, 3, "Restarts", [])
+    expect numbers(lead.open_tab("/calls?search=%232")) == ["#2"]
+  })
+}
