@@ -114,3 +114,19 @@ test "a call is found by its number, typed as the table shows it" {
     expect numbers(lead.open_tab("/calls?search=%232")) == ["#2"]
   })
 }
+
+test "a call is found by whatever its row shows" {
+  play(() => {
+    (lead, ann) = (add_lists(), joined("ann"))
+    log(ann, 1, "Restarts", ["Two wires", "4.2"])
+    log(lead, 1, "No heat", ["C wire", "4.1"])
+    tab = lead.open_tab("/calls")
+    for at, number in numbers(tab) {
+      // The last cell has the time, which the period is for.
+      for shown in tab.texts(css("tbody tr:nth-child({at + 1}) > :not(:last-child)")) {
+        found = lead.send(Server.call_search.list(Query { search: shown }))
+        expect found.rows.map(it => "#{it.number}") == [number]
+      }
+    }
+  })
+}
