@@ -138,6 +138,6 @@ fn with_words(
 
 fn has_words(shown: CallRow, note: Str, words: [Text]) -> Bool {
   values = shown.values.map(it => it.name).join(" ")
-  text = text_search.fold("{shown.number} {shown.complaint} {shown.agent} {values} {note}")
+  text = text_search.fold("#{shown.number} {shown.complaint} {shown.agent} {values} {note}")
   words.all(word => text.contains(word))
 }
