@@ -1,6 +1,7 @@
 import test_tabs { css }
-import server/scenarios
+import server/scenarios { TestClient }
 import ./account { joined, signed_in }
+import ./call_log { Answer, Details }
 import ./desk { add_lists, log }
 import ./findings { log_restarts }
 import ./lists { entry_named }
@@ -71,5 +72,40 @@ test "a finding's link opens its own complaint, traits and square" {
     tab.click(css("#pairs article:nth-of-type(2) a", text: "Compare these traits"))
     expect tab.texts(css("h3"))[0] == names[1]
     expect tab.texts(css(".tally"))[..2] == tallies[2..4]
+  })
+}
+
+// Two traits that are both answered Yes or No. Restarts follow the pair, or else the first alone.
+fn log_yes_or_no(needs_both: Bool) -> TestClient {
+  lead = signed_in("lead")
+  (restarts, other) = (
+    lead.send(Server.lists.add(:complaints, "Restarts")),
+    lead.send(Server.lists.add(:complaints, "No heat")),
+  )
+
+  answers = ["Heat pump", "Mesh"].map(name => {
+    trait_id = lead.send(Server.lists.add(:traits, name))
+    [
+      Answer { trait_id, value_id: lead.send(Server.lists.add(:values_of(trait_id), "Yes")) },
+      Answer { trait_id, value_id: lead.send(Server.lists.add(:values_of(trait_id), "No")) },
+    ]
+  })
+
+  for i in 0..40 {
+    (first, second) = (i % 2, i / 2 % 2)
+    complaint_id = if first == 0 and (second == 0 or not needs_both) { restarts } else { other }
+    call = Details { complaint_id, answers: [answers[0][first], answers[1][second]], note: "" }
+    _ = lead.send(Server.call_log.add(call))
+  }
+
+  lead
+}
+
+test "a square says which of two traits its pair doesn't beat, if both are answered Yes" {
+  play(() => {
+    tab = log_yes_or_no(false).open_tab("/compare")
+    tab.click("Yes with Yes: 10 of 10")
+    expect tab.texts(css(".verdict"))
+      == ["Not listed, since it doesn't beat “Heat pump: Yes” alone."]
   })
 }
