@@ -109,3 +109,17 @@ test "a square says which of two traits its pair doesn't beat, if both are answe
       == ["Not listed, since it doesn't beat “Heat pump: Yes” alone."]
   })
 }
+
+test "no sentence or heading names a value without its trait" {
+  needs_both = each(false, true)
+  play(() => {
+    lead = log_yes_or_no(needs_both)
+    for address in ["/", "/compare", "/calls/1"] {
+      for shown in lead.open_tab(address).texts(css("main :is(h2, h3, p, li)")) {
+        var rest = shown.replace(":", "")
+        for named in ["Heat pump Yes", "Mesh Yes"] { rest = rest.replace(named, "") }
+        expect not rest.contains("Yes")
+      }
+    }
+  })
+}
