@@ -35,7 +35,8 @@ test "a square says why its pair isn't listed" {
     tab.click("C wire with 4.1: 1 of 5")
     expect tab.has_text(css(".verdict"), "no more common here")
     tab.type("Complaint", "No heat")
-    expect tab.texts(css(".verdict")) == ["Not listed, since it doesn't beat “C wire” alone."]
+    expect tab.texts(css(".verdict"))
+      == ["Not listed, since it doesn't beat “Wiring: C wire” alone."]
     expect tab.texts(css(".gap")) == ["+21 points", "+43 points", "+40 points"]
   })
 }
@@ -48,7 +49,7 @@ test "a pair that only wins by leaving calls out is explained" {
     log(lead, 5, "No heat", ["C wire", "4.1"])
     log(lead, 2, "No heat", ["Two wires"])
     expect lead.open_tab("/compare")
-      .has_text(css(".verdict"), "“Two wires” alone, which has 100% and +100 points there")
+      .has_text(css(".verdict"), "“Wiring: Two wires” alone, which has 100% and +100 points there")
   })
 }
 

@@ -47,7 +47,7 @@ test "the pair's bars and figures are those worked out by hand" {
     expect tab.attribute(css("#pairs .bar:not(.inside) .fill"), "style")?.contains("14%") == true
     expect tab.texts(css("#pairs .badge, #pairs .gap")) == ["Strong evidence", "+76 points"]
     expect tab.texts(css("#pairs li"))
-      == ["Two wires alone: 57%, +43 points", "4.2 alone: 53%, +40 points"]
+      == ["Wiring: Two wires alone has 57%, +43 points", "Version: 4.2 alone has 53%, +40 points"]
     expect tab.texts(css("#pairs .left-out")) == ["6 left out as unknown"]
 
     tab.click("How to read this")

@@ -25,7 +25,7 @@ pub view FindingCard(catalog: Catalog, report: Report, finding: Finding, period:
       <ul class="halves">
         for i, half in finding.halves key i {
           <li>
-            "{catalog.name_of(half.condition.value_id)} alone: {wording.percent(half.alone.inside)}%, {wording.gap_in_points(half.alone)}"
+            "{wording.describe(catalog, half.condition)} alone has {wording.percent(half.alone.inside)}%, {wording.gap_in_points(half.alone)}"
           </li>
         }
       </ul>

@@ -51,7 +51,7 @@ fn explain(catalog: Catalog, pair: Pair) -> Text {
     :too_few_calls => "Not listed, since each side needs at least {least_calls} calls."
     :not_raised => "Not listed, since the complaint is no more common here than in the rest."
     :no_better_than(half) => {
-      name = catalog.name_of(half.condition.value_id)
+      name = wording.describe(catalog, half.condition)
       if not pair.together.beats(half.alone) {
         return "Not listed, since it doesn't beat “{name}” alone."
       }
