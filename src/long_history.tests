@@ -36,3 +36,28 @@ test "a week's findings need no memory for the calls before it" {
     () => findings.report(fake_user("ann"), db, now, none, :week),
   ) succeeds
 }
+
+type Question = report | grid | pattern | search | sort_by_agent | sort_by_complaint | sort_by_time
+
+fn ask(question: Question, db: State, period: Period) {
+  (user, query) = (fake_user("ann"), Query { filter: "period:{period.name}" })
+  match question {
+    :report => _ = findings.report(user, db, now, none, period)
+    :grid => _ = crossing.grid(user, db, now, none, none, none, period)
+    :pattern => if period is :ever { _ = findings.pattern_of(user, db, now, 1) }
+    :search => _ = call_search.list(user, db, now, query.with_search("value"))
+    :sort_by_agent => _ = call_search.list(user, db, now, query.with_sort("agent"))
+    :sort_by_complaint => _ = call_search.list(user, db, now, query.with_sort("complaint"))
+    :sort_by_time => _ = call_search.list(user, db, now, query.with_sort("logged_at"))
+  }
+}
+
+test "each query holds a call of its period once, and holds no others" {
+  db = old_desk()
+  for question in Question.all {
+    for (period, bytes_per_call) in [(Period.quarter, 20), (Period.ever, 1000)] {
+      limits = tasks.Limits { memory: bytes_per_call * call_count }
+      expect tasks.isolated(limits: limits, () => ask(question, db, period)) succeeds
+    }
+  }
+}
