@@ -61,7 +61,7 @@ No proof covers a request that panics. They all trust Stet's libraries to store 
 - That no reply gives away an email address, that visitors are refused, and all about accounts.
 - The rest of the page, including stale screens, lost replies and restarts.
 
-The findings are worked out afresh each time. With 20,000 calls and ten traits that took 0.2 seconds (test/busy_desk.py). The time grows with the calls, and with the square of the number of traits.
+The findings are worked out afresh each time. With 20,000 calls and ten traits that took 0.2 seconds (test/busy_desk.py). The time grows with the calls, and with the square of the number of traits. A request may hold 256 MB, which with ten traits is enough for a period of about 300,000 calls. Past that, a search and then the findings are refused, and only a shorter period works, as in /?period=quarter.
 
 ## Stet's parts
 The page uses the starter's look, data_table, icons, avatar, dialog, toasts, menus and relative_time. It leaves out:

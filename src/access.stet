@@ -21,8 +21,20 @@ pub fn call(db: State, _user: User, number: Int) -> Call {
 pub fn calls_in(db: State, _user: User, period: Period, now: Moment) -> List<(Int, Call)> {
   claim identical(result, logged_in(db, period, now))
 
-  var found = db.calls.all().to_list()
-  found.retain(((_, saved)) => period.includes(saved.logged_at, now))
+  // Only the period's calls are kept, since all of them may not fit in a request's memory.
+  var found = List<(Int, Call)>()
+  numbers = db.calls.all().keys()
+  prove identical(numbers, db.calls.entries().map(((number, _)) => number))
+  for at, number in numbers {
+    invariant identical(
+      found,
+      db.calls.entries()[..at].filter(((_, saved)) => is_within(saved.logged_at, period, now)),
+    )
+
+    saved = db.calls.get(number) else panic("it has just been listed")
+    if period.includes(saved.logged_at, now) { found.push((number, saved)) }
+  }
+
   found
 }
 

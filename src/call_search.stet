@@ -48,8 +48,8 @@ fn sorted_page(db: State, take found: List<(Int, Call)>, query: Query) -> Server
   order = query.order("-number")
   match order.field {
     "complaint" =>
-      text_order.sort_by(edit found, ((_, call)) => lists.name_of(db, call.complaint_id))
-    "agent" => text_order.sort_by(edit found, ((_, call)) => account.author_of(db, call))
+      found.sort_by(((_, call)) => text_order.sort_key(lists.name_of(db, call.complaint_id)))
+    "agent" => found.sort_by(((_, call)) => text_order.sort_key(account.author_of(db, call)))
     "logged_at" => found.sort_by(((_, call)) => call.logged_at)
     else => {}
   }

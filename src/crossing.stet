@@ -51,6 +51,7 @@ export query grid(
   (rows, columns) = try choose_two(traits, rows_id, columns_id)
 
   logged = access.calls_in(db, user, period, now)
+  sample_count = findings.count_samples(logged)
   observations = findings.observe(logged, complaint.id)
   pairs = comparing.pairs_of(observations, rows.id, columns.id)
   comparison_count = findings.count_comparisons(traits)
@@ -60,7 +61,7 @@ export query grid(
     columns,
     cells: pairs.map(pair => Cell { pair, evidence: evidence.for_pair(pair, comparison_count) }),
     left_out: observations.count(it => not (it.setup.has(rows.id) and it.setup.has(columns.id))),
-    sample_count: findings.count_samples(logged),
+    sample_count,
   }
 }
 

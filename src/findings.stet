@@ -76,14 +76,15 @@ export query report(
   complaints = lists.choices(db, :complaints)
   chosen = try choose(complaints, complaint_id)
   logged = access.calls_in(db, user, period, now)
+  (counted, sample_count) = (count_complaints(complaints, logged), count_samples(logged))
   observations = observe(logged, chosen.id)
   traits = lists.active_traits(db)
   (pairs, singles) = (pair_findings(observations, traits), single_findings(observations, traits))
   Report {
-    complaints: count_complaints(complaints, logged),
+    complaints: counted,
     chosen,
     overall: Tally { calls: observations.size, hits: observations.count(it => it.is_hit) },
-    sample_count: count_samples(logged),
+    sample_count,
     comparison_count: count_comparisons(traits),
     headline: headline_of(pairs + singles),
     pairs,
@@ -112,10 +113,11 @@ export query pattern_of(user: User, db: State, now: Now, number: Int) -> Pattern
 
   call = access.call(db, user, number)
   logged = access.calls_in(db, user, :ever, now)
+  sample_count = count_samples(logged)
   observations = observe(logged, call.complaint_id)
   known = known_patterns(observations, lists.active_traits(db))
   finding = try strongest_first(known).first_where(it => fits(call, it))
-  Pattern { complaint_id: call.complaint_id, finding, sample_count: count_samples(logged) }
+  Pattern { complaint_id: call.complaint_id, finding, sample_count }
 }
 
 fn known_patterns(observations: [Observation], traits: [Trait]) -> List<Finding> {
@@ -166,11 +168,19 @@ pub fn count_samples(logged: [(Int, Call)]) -> Int {
   logged.count(((_, call)) => call.agent_id is none)
 }
 
-pub fn observe(logged: [(Int, Call)], complaint_id: Int) -> List<Observation> {
-  logged.map(((_, call)) => Observation {
-    is_hit: call.complaint_id == complaint_id,
-    setup: call.setup,
-  })
+// This takes the calls apart, since a copy of their setups would double what a request holds.
+pub fn observe(take logged: List<(Int, Call)>, complaint_id: Int) -> List<Observation> {
+  claim identical(result, observed(old logged, complaint_id))
+
+  var observations = List<Observation>()
+  for (_, call) in take logged {
+    observations.push(Observation {
+      is_hit: call.complaint_id == complaint_id,
+      setup: take call.setup,
+    })
+  }
+
+  observations
 }
 
 // Each value is compared alone, and with each value of every earlier trait.

@@ -8,13 +8,17 @@ pub spec data Basis { calls: List<Observation>, trait_ids: List<Int>, comparison
 // The period's calls, under the traits that haven't been retired.
 pub spec fn basis(db: State, complaint_id: Int, period: Period, now: Moment) -> Basis {
   Basis {
-    calls: access.logged_in(db, period, now).map(((_, call)) => Observation {
-      is_hit: call.complaint_id == complaint_id,
-      setup: call.setup,
-    }),
+    calls: observed(access.logged_in(db, period, now), complaint_id),
     trait_ids: lists.active_trait_ids(db),
     comparison_count: comparisons_in(db),
   }
+}
+
+spec fn observed(logged: [(Int, Call)], complaint_id: Int) -> [Observation] {
+  logged.map(((_, call)) => Observation {
+    is_hit: call.complaint_id == complaint_id,
+    setup: call.setup,
+  })
 }
 
 pub spec fn samples_in(db: State, period: Period, now: Moment) -> Int {
