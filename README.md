@@ -28,7 +28,8 @@ Of every change that the server can make (src/state.stet):
 Those rules are also checked on every save. They aren't checked of rows that were already saved, as in a backup.
 
 Of particular saves:
-- A new call has just the complaint and the values that were entered.
+- A call that's logged or corrected has just the complaint, the values and the note that were entered.
+- Retiring or restoring an entry does just that to it.
 - Logging, correcting or deleting a call changes no other call or note, and retiring something changes no call.
 
 Of the report, the grid and the pattern that the server sends, for any saved rows (src/findings_spec.stet and src/comparing_spec.stet):
@@ -46,7 +47,7 @@ These take the ratings as they come. Each is proved to be worked out from its ow
 
 Of notes (src/privacy.stet):
 - Writing, changing or erasing another person's note makes no difference to any reply or refusal that an agent gets about calls, lists, findings or names, including a search's rows and total. Nor does it change what they save.
-- Only one function can read a note, and it gives one to its author and the leads, and to nobody else.
+- Only one function can read a note, and it gives one to its author and the leads, and to nobody else. Only reading, correcting, deleting and searching calls may use it.
 
 The first of those covers the exports that privacy.stet lists, which is all that an agent may use apart from signing in and passwords. It says nothing of how long a reply takes.
 
@@ -55,7 +56,7 @@ No proof covers a request that panics. They all trust Stet's libraries to store 
 ## What's only tested
 - The ratings, and the number of comparisons. A rating is from Fisher's exact test, and "strong" allows for that number. They're compared with an exact count, for up to 125 calls.
 - That nothing is listed twice, the order of ties, and which complaints and traits are offered or chosen by default. src/drawn_desks.tests compares whole reports, grids and patterns with a slow model.
-- That a valid change is accepted, that a correction saves what was typed, and that a note is saved as it was written.
+- That a valid change is accepted.
 - That the table of calls filters, sorts and searches rightly, and has the calls that a finding counts.
 - That a list's names are unique, and that the sample only loads while the lists are empty.
 - That no reply gives away an email address, that visitors are refused, and all about accounts.

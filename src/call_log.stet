@@ -49,11 +49,7 @@ export mutation add(user: User, edit db: State, edit tx: Tx, details: Details) -
     old db.calls.row(result) is none and changes_only(old db, db, result)
   }
 
-  claim if succeeds {
-    db.calls.row(result) is some(call)
-      and call.complaint_id == details.complaint_id
-      and has_just(call.setup, details.answers)
-  }
+  claim if succeeds { is_saved_as(db, result, details, user) }
 
   check_offered(db, :complaints, details.complaint_id)
   number = db.add_call(Call {
@@ -69,6 +65,10 @@ export mutation add(user: User, edit db: State, edit tx: Tx, details: Details) -
 
 export mutation update(user: User, edit db: State, number: Int, change: Edit<Details>) -> Details {
   claim changes_only(old db, db, number)
+  claim if succeeds {
+    typed = change.over(details_of(old db, user, number, access.own_call(old db, user, number)))
+    is_saved_as(db, number, typed, user)
+  }
 
   var call = access.own_call(db, user, number)
   details = change.over(details_of(db, user, number, call))
@@ -96,6 +96,17 @@ export mutation delete(user: User, edit db: State, number: Int, seen: Seen<Detai
 spec fn changes_only(before: State, after: State, number: Int) -> Bool {
   after.calls.differs_only_at(before.calls, number)
     and after.notes.differs_only_at(before.notes, number)
+}
+
+spec fn is_saved_as(db: State, number: Int, details: Details, author: User) -> Bool {
+  db.calls.row(number) is some(call)
+    and call.agent_id == author.id
+    and call.complaint_id == details.complaint_id
+    and has_just(call.setup, details.answers)
+    and identical(
+      db.notes.row(number),
+      if details.note.is_blank() { none } else { some(Private(author.id, details.note)) },
+    )
 }
 
 // It has each value that was given, and no other. So a trait that wasn't learned stays unknown.

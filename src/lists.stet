@@ -102,6 +102,10 @@ export mutation rename(lead: Staff, edit db: State, id: Int, name: Edit<EntryNam
 export mutation set_retired(lead: Staff, edit db: State, seen: Seen<Choice>, is_retired: Bool) {
   claim identical(db.calls, old db.calls)
   claim db.entries.differs_only_at(old db.entries, seen.value.id)
+  claim if succeeds {
+    old db.entries.row(seen.value.id) is some(earlier)
+      and db.entries.row(seen.value.id) == Entry { ..earlier, is_retired }
+  }
 
   id = seen.value.id
   entry = access.entry_to_change(db, lead, id)

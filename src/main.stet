@@ -13,6 +13,8 @@ import server/http
 import server/private_rows
 import server/saved_state
 import ./access
+import ./call_log
+import ./call_search
 import ./people
 import ./privacy
 import ./routes
@@ -20,6 +22,14 @@ import ./state { database }
 
 // Only access.note can look inside a saved note.
 claim never uses private_rows.read_as except [access.note]
+
+// privacy.stet has to be told of each export, so a new one can't read a note until it's added here.
+claim never uses access.note except [
+  call_log.one,
+  call_log.update,
+  call_log.delete,
+  call_search.list,
+]
 
 fn main() {
   system.private_file_modes()  // so that this machine's other users can't read what it saves
