@@ -25,7 +25,7 @@ Of every change that the server can make (src/state.stet):
 - Only a lead can add, rename or retire a complaint, a trait or a value, and none is ever erased. No value is ever given the name "Unknown".
 - Only a lead can set someone else's name. Nobody is given a name that matches another's, or "Sample". What counts as a match is only tested, and lookalike letters of two alphabets don't.
 
-Those rules are also checked on every save. They aren't checked of rows that were already saved, as in a backup.
+Those rules are also checked on every save. Of rows that another build saved, as in a backup, a start checks only that each call's answers are on their lists, that its note is its author's, and that its number can't be given out again.
 
 Of particular saves:
 - A call that's logged or corrected has just the complaint, the values and the note that were entered.

@@ -1,4 +1,5 @@
-// What each rule in `State.rules` tests, given the State before a change and after it.
+// What each rule in `State.rules` and `State.invariants` tests, given the State before a change and
+// after it.
 import ./naming
 import ./state { Call, State }
 
@@ -96,4 +97,26 @@ pub fn deletes_notes_with_calls(before: State, after: State) -> Bool {
   after.calls.all_changes(before.calls, (number, _, new_call) => {
     new_call is not none or not after.notes.has(number)
   })
+}
+
+pub fn uses_only_listed_entries(before: State, after: State) -> Bool {
+  after.calls.all_changes(before.calls, (_, _, new_call) => {
+    call = new_call else return true
+    after.entries.get(call.complaint_id)?.list == :complaints
+      and call.setup.all((trait_id, value_id) => {
+        after.entries.get(trait_id)?.list == :traits
+          and after.entries.get(value_id)?.list == :values_of(trait_id)
+      })
+  })
+}
+
+pub fn gives_notes_to_authors(before: State, after: State) -> Bool {
+  after.notes.all_changes(before.notes, (number, _, new_note) => {
+    note = new_note else return true
+    after.calls.get(number)?.agent_id == note.owner
+  })
+}
+
+pub fn numbers_calls_up_to_last(before: State, after: State) -> Bool {
+  after.calls.all_changes(before.calls, (number, _, _) => number <= after.last_number())
 }

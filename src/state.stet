@@ -188,4 +188,20 @@ pub State is saved_state.Stored {
     )
     proved require kept_apart
   }
+
+  // A start also checks these of rows that another build saved, as in a backup.
+  fn invariants(before: State, after: State, edit checks: saved_state.Checks) {
+    checks.guard_rule(
+      "what's on a call is on its list",
+      rules.uses_only_listed_entries(before, after),
+    )
+    checks.guard_rule(
+      "a note belongs to its call's author",
+      rules.gives_notes_to_authors(before, after),
+    )
+    checks.guard_rule(
+      "no call is numbered past the last",
+      rules.numbers_calls_up_to_last(before, after),
+    )
+  }
 }

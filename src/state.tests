@@ -178,3 +178,26 @@ test "only a call's author can change its note, which is deleted with the call" 
   expect not is_allowed("ann", db => db.notes.put(2, Private("ann", "Done")))
   expect not is_allowed("ann", db => db.calls.remove(1))
 }
+
+// Returns whether the invariants are true of a backup that has Ann's call 1, and then this damage.
+fn is_sound(damage: fn(edit State)) -> Bool {
+  var db = State {}
+  db.entries.insert(1, Entry { list: :complaints, name: "Restarts", is_retired: true })
+  db.entries.insert(10, Entry { list: :traits, name: "Wiring", is_retired: true })
+  db.entries.insert(11, Entry { list: :values_of(10), name: "C wire", is_retired: true })
+  add(edit db, Call { ..call_by("ann"), setup: Map.of([10], id => (id, 11)) })
+  db.notes.insert(1, Private("ann", "Ring back"))
+  damage(edit db)
+  rules.uses_only_listed_entries(State {}, db)
+    and rules.gives_notes_to_authors(State {}, db)
+    and rules.numbers_calls_up_to_last(State {}, db)
+}
+
+test "the invariants refuse rows that no change could have saved" {
+  expect is_sound(_ => {})
+  expect not is_sound(db => db.entries.remove(each(1, 10, 11)))
+  expect not is_sound(db => db.entries.put(11, Entry { list: :values_of(1), name: "C wire" }))
+  expect not is_sound(db => db.notes.put(1, Private("bo", "Ring back")))
+  expect not is_sound(db => db.notes.put(2, Private("ann", "Ring back")))
+  expect not is_sound(db => { db.last_call_number = 0 })
+}
