@@ -54,7 +54,7 @@ The first of those covers the exports that privacy.stet lists, which is all that
 No proof covers a request that panics. They all trust Stet's libraries to store the rows and to say who is signed in.
 
 ## What's only tested
-- The ratings, and the number of comparisons. A rating is from Fisher's exact test, and "strong" allows for that number. They're compared with an exact count, for up to 125 calls.
+- The ratings, and the number of comparisons. A rating is from Fisher's exact test, and "strong" allows for that number. They're compared with an exact count, on drawn tables of up to 125 calls, and on one desk of 20,000.
 - That nothing is listed twice, the order of ties, and which complaints and traits are offered or chosen by default. src/drawn_desks.tests compares whole reports, grids and patterns with a slow model.
 - That a valid change is accepted.
 - That the table of calls filters, sorts and searches rightly, and has the calls that a finding counts.

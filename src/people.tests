@@ -1,3 +1,4 @@
+import tasks
 import test_tabs { open_tab }
 import server/scenarios { TestClient, anonymous, checkpoint, kill, start }
 import ./account { mailed_code, signed_in }
@@ -79,5 +80,23 @@ test "a new ADMIN_EMAIL adds another lead, with a name of their own" with scenar
     start(["ADMIN_EMAIL=lee@example.com"])
     expect signed_in("lee").send(Server.people.list()).map(it => (copy it.name, it.role))
       == [("Support lead", :lead), ("Support lead 2", :lead)]
+  })
+}
+
+test "of two leads who remove each other at once, one is left" with scenarios {
+  play(() => {
+    ((ann, ann_id), first) = (invited("ann", :lead), signed_in("lead"))
+    first_id = id_of(ann, "lead")
+    simulate(only: [], () => {
+      _ = tasks.map_index(2, i => {
+        if i == 0 {
+          ann.post_call(Server.people.set_role(first_id, :agent))
+        } else {
+          first.post_call(Server.people.set_disabled(ann_id, true))
+        }
+      })
+
+      expect [ann, first].count(it => it.post_call(Server.people.list()).status() == 200) == 1
+    })
   })
 }

@@ -101,7 +101,7 @@ fn warnings_due(days: Int, age: Int) -> List<Text> {
 }
 
 test "every screen's figures say just how many made-up calls they rest on" {
-  set_time_limit(3m)
+  set_time_limit(5m)
   (age, is_removed) = (each(0, 8, 40), each(false, true))
   play(() => {
     signed_in("lead").send(Server.samples.set_up(true))

@@ -10,6 +10,8 @@ import tempfile
 import time
 import uuid
 from concurrent.futures import ThreadPoolExecutor
+from fractions import Fraction
+from math import comb
 
 CALLS = int(os.environ.get("CALLS", 20_000))
 TRAITS, VALUES, CONNECTIONS = 10, 6, 16
@@ -68,6 +70,30 @@ def log(cookie, calls):
         agent.call("call_log/add", details={"complaint_id": complaint, "answers": answers, "note": ""})
 
 
+def exact_chance(inside, outside):
+    """Counts the deals that put at least this many hits inside, in whole numbers."""
+    size, total, hits = inside["calls"], inside["calls"] + outside["calls"], inside["hits"] + outside["hits"]
+    deals, ways = 0, comb(hits, inside["hits"]) * comb(total - hits, size - inside["hits"])
+    for dealt in range(inside["hits"], min(size, hits) + 1):
+        deals += ways
+        ways = ways * (hits - dealt) * (size - dealt) // ((dealt + 1) * (total - hits - size + dealt + 1))
+    return Fraction(deals, comb(total, size))
+
+
+def check_ratings(report):
+    findings = report["pairs"] + report["singles"]
+    for finding in findings:
+        inside, rivals = finding["contrast"]["inside"], [finding["contrast"]["outside"]]
+        for half in finding["halves"]:
+            rivals.append({name: half["on_same_calls"]["inside"][name] - inside[name] for name in inside})
+
+        chance = max(exact_chance(inside, rival) for rival in rivals)
+        is_strong = chance * report["comparison_count"] <= Fraction(5, 100)
+        assert finding["evidence"] == ("strong" if is_strong else "possible" if chance <= Fraction(1, 100) else "weak")
+
+    assert {finding["evidence"] for finding in findings} == {"strong", "possible", "weak"}
+
+
 def check(lead):
     restarts, other = (lead.call("lists/add", list="complaints", name=name) for name in ["Restarts", "Other"])
     traits = add_traits(lead)
@@ -78,7 +104,10 @@ def check(lead):
     for _ in range(CALLS):
         setup = {trait: rng.choice(values) for trait, values in traits.items() if rng.random() < 0.8}
         is_inside = planted.items() <= setup.items()
-        is_hit = rng.random() < (0.5 if is_inside else 0.2)
+
+        # Each trait's last value has a slight effect, so that the ratings are near their thresholds.
+        nudge = sum(0.005 * at for at, trait in enumerate(traits) if setup.get(trait) == traits[trait][-1])
+        is_hit = rng.random() < (0.5 if is_inside else 0.2) + nudge
         calls.append((restarts if is_hit else other, setup))
         if planted.keys() <= setup.keys():
             tally = expected["inside" if is_inside else "outside"]
@@ -94,6 +123,7 @@ def check(lead):
     assert report["overall"]["calls"] == CALLS
     assert {it["trait_id"]: it["value_id"] for it in report["headline"]["conditions"]} == planted
     assert report["headline"]["contrast"] == expected
+    check_ratings(report)
 
 
 def swollen(value):
