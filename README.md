@@ -19,7 +19,7 @@ NOTES.md has the rules. Start reading at src/state.stet for the data, src/access
 
 ## What's proved
 Of every change that the server can make (src/state.stet):
-- Nobody can edit or delete another person's call, change its note, or log a call in their name. Sample calls are nobody's, and only a lead can touch them.
+- Nobody can edit or delete another person's call, change its note, or log a call under their account. Sample calls are nobody's, and only a lead can touch them.
 - A call is dated when it's logged, and a sample call no later than when it's loaded. Its author and time never change, its note is deleted with it, and its number is never used again.
 - Whatever is newly put on a call is on its list, and isn't retired.
 - Only a lead can add, rename or retire a complaint, a trait or a value, and none is ever erased. No value is ever given the name "Unknown".
@@ -60,12 +60,12 @@ No proof covers a request that panics. They all trust Stet's libraries to store 
 - That the table of calls filters, sorts and searches rightly, and has the calls that a finding counts.
 - That a list's names are unique, and that the sample only loads while the lists are empty.
 - That no reply gives away an email address, that visitors are refused, and all about accounts.
-- The rest of the page, including stale screens, lost replies and restarts.
+- The rest of the page, including stale screens, lost replies, restarts, and that an interrupted call is kept.
 
 The findings are worked out afresh each time. With 20,000 calls and ten traits that took 0.2 seconds (test/busy_desk.py). The time grows with the calls, and with the square of the number of traits. A request may hold 256 MB, which with ten traits is enough for a period of about 300,000 calls. Past that, a search and then the findings are refused, and only a shorter period works, as in /?period=quarter.
 
 ## Stet's parts
-The page uses the starter's look, data_table, icons, avatar, dialog, toasts, menus and relative_time. It leaves out:
+The page uses the starter's look, data_table, icons, avatar, dialog, drafts, toasts, menus and relative_time. It leaves out:
 - combobox, since a row of radio buttons takes one click, and shows an agent what to ask.
 - tabs, since each complaint is a link with an address of its own.
 - tooltips, since every figure is printed beside its bar.
