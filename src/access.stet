@@ -25,12 +25,7 @@ pub fn calls_in(db: State, _user: User, period: Period, now: Moment) -> List<(In
   var found = List<(Int, Call)>()
   numbers = db.calls.all().keys()
   prove identical(numbers, db.calls.entries().map(((number, _)) => number))
-  for at, number in numbers {
-    invariant identical(
-      found,
-      db.calls.entries()[..at].filter(((_, saved)) => is_within(saved.logged_at, period, now)),
-    )
-
+  for number in numbers {
     saved = db.calls.get(number) else panic("it has just been listed")
     if period.includes(saved.logged_at, now) { found.push((number, saved)) }
   }

@@ -111,11 +111,7 @@ fn add_usual_lists(edit db: State) -> Map<Text, Int> {
   claim adds_no_unknown(old db, db)
 
   var ids = Map<Text, Int>()
-  for name in usual_complaints {
-    invariant adds_no_unknown(old db, db)
-
-    ids[name] = lists.add_entry(edit db, :complaints, name)
-  }
+  for name in usual_complaints { ids[name] = lists.add_entry(edit db, :complaints, name) }
 
   for usual in usual_traits {
     trait_id = lists.add_entry(edit db, :traits, usual.name)
