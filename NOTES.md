@@ -7,7 +7,7 @@ A *trait* is something to ask about an installation, such as its wiring. A *valu
 - **What does it take for a pair to "beat" a trait?** We took the strictest reading. The pair needs a higher share and a wider gap than each of its values, both over all the calls where that value's trait is known and over just those where both traits are. A tie doesn't count.
 - **Is there only one lead?** There may be several, so that one can go on holiday. Any of them can demote or disable another.
 - **Is a share of calls the right measure?** It's what the brief asks for, but it isn't a failure rate. Where one complaint is common, every other's share is lower, so the others can seem to cluster elsewhere. Telling those apart would take a count of the installations that don't call.
-- **How large will a desk get?** The findings count every call afresh, and send every finding, though the page shows three. With ten traits they stop at about 400,000 calls in the period, and the first screen asks for all time. With 30 traits of 12 values, one report is 15 MB. A larger desk would need saved counts, or a cap on how many weak findings are listed.
+- **How large will a desk get?** The findings count every call afresh, and send every finding, though the page shows three. With ten traits they stop between 400,000 and 500,000 calls in the period, and the first screen asks for all time. With 30 traits of 12 values, one report is 15 MB. A larger desk would need saved counts, or a cap on how many weak findings are listed.
 - **Should people choose their own names?** They may, so an agent can still imitate a colleague's with a lookalike letter, or take one that has just been given up. The alternative is that only a lead sets names.
 - **Must a deleted note be gone from the disk?** Nobody can read it in the app, but the server's log of changes and its backups keep it for a time.
 - **What should the first screen show once every complaint is retired?** It shows a new desk's welcome, and the old findings are only reached by their addresses. It could show the last complaint that has calls.
