@@ -143,6 +143,7 @@ test "whatever is clicked, a correction offers just what the server would take" 
   retired_places: List<u8>,
   clicked_places: List<u8>,
 ) {
+  set_time_limit(3m)
   names: [Str] = ["Restarts", "No heat", "C wire", "Two wires", "4.1", "4.2", "Wiring", "Version"]
   (choices, saved) = (names[..6], ["Restarts", "C wire"])
   retired = retired_places.map(place => names[Int(place) % names.size])

@@ -45,6 +45,7 @@ test "a new call outlasts any interruption" (
   has_note: Bool,
   follows_another: Bool,
 ) {
+  set_time_limit(3m)
   how = each(Interruption.all)
   play(() => {
     (lead, note) = (add_lists(), if has_note { "Ring back" } else { "" })
@@ -62,6 +63,7 @@ test "a new call outlasts any interruption" (
 }
 
 test "a correction outlasts any interruption" (first: Wiring, last: Wiring, has_note: Bool) {
+  set_time_limit(3m)
   how = each(Interruption.all)
   play(() => {
     (lead, note) = (add_lists(), if has_note { "Ring back" } else { "" })

@@ -102,7 +102,7 @@ fn warnings_due(days: Int, age: Int) -> List<Text> {
 
 test "every screen's figures say just how many made-up calls they rest on" {
   set_time_limit(5m)
-  (age, is_removed) = (each(0, 8, 40), each(false, true))
+  age = each(0, 8, 40)
   play(() => {
     signed_in("lead").send(Server.samples.set_up(true))
     move_clock(day * age)
@@ -114,16 +114,15 @@ test "every screen's figures say just how many made-up calls they rest on" {
     ]
 
     tabs = screens.map(((address, _)) => ann.open_tab(address))
-    if is_removed { lead.send(Server.samples.remove()) }
-    wait(5s)
     for at, tab in tabs {
-      expect tab.texts(css(".status"))
-        == if is_removed { [] } else { warnings_due(screens[at].1, age) }
+      expect tab.texts(css(".status")) == warnings_due(screens[at].1, age)
+    }
 
-      // One real call can't be evidence of anything.
-      if is_removed {
-        expect tab.count(css(".pattern, .finding, .verdict .badge")) == 0
-      }
+    // The one real call that's left can't be evidence of anything.
+    lead.send(Server.samples.remove())
+    wait(5s)
+    for tab in tabs {
+      expect tab.count(css(".status, .pattern, .finding, .verdict .badge")) == 0
     }
   })
 }
