@@ -2,23 +2,19 @@
 
 A *trait* is something to ask about an installation, such as its wiring. A *value* is one of its answers, such as "No C-wire". A *share* is the part of some calls that are about the chosen complaint. A *gap* is the share among the calls that have a value, or a pair of values, less the share among the rest.
 
+An *issue* is a finding that a lead has recorded. A call *fits* one if it has its complaint and all its values. It's *clear* of one if, for one of the issue's traits, it has a known value other than the issue's.
+
 ## Open questions
-- **May a lead correct an agent's call?** The brief only says that agents edit their own. For now nobody changes another's call, so the calls of someone who has left stay as they are.
-- **What does it take for a pair to "beat" a trait?** We took the strictest reading. The pair needs a higher share and a wider gap than each of its values, both over all the calls where that value's trait is known and over just those where both traits are. A tie doesn't count.
-- **Is there only one lead?** There may be several, so that one can go on holiday. Any of them can demote or disable another.
-- **Is a share of calls the right measure?** It's what the brief asks for, but it isn't a failure rate. Where one complaint is common, every other's share is lower, so the others can seem to cluster elsewhere. Telling those apart would take a count of the installations that don't call.
-- **How large will a desk get?** The findings count every call afresh, and send every finding, though the page shows three. With ten traits they stop between 400,000 and 500,000 calls in the period, and the first screen asks for all time. With 30 traits of 12 values, one report is 15 MB. A larger desk would need saved counts, or a cap on how many weak findings are listed.
-- **Should people choose their own names?** They may, so an agent can still imitate a colleague's with a lookalike letter, or take one that has just been given up. The alternative is that only a lead sets names.
-- **Must a deleted note be gone from the disk?** Nobody can read it in the app, but the server's log of changes and its backups keep it for a time.
-- **What should the first screen show once every complaint is retired?** It shows a new desk's welcome, and the old findings are only reached by their addresses. It could show the last complaint that has calls.
+- **Should a fixed issue go on setting aside calls in doubt?** It does, if they were logged before it was marked, as the ticket says. So an issue on a trait that's seldom learned hides most of the past for good, unless it's deleted. In the sample, Mesh sets aside 571 of 900 calls.
 
 ## Rules that always hold
 Who may see and do what:
 - A visitor sees nothing but the way to sign in. People join only when a lead invites them.
-- Everyone on the team can log calls, and can see every call's complaint and setup, and the findings.
-- Only the person who logged a call can edit or delete it. Nobody can put a call in another's name, or change when it was logged.
+- Everyone on the team can log calls, and can see every call's complaint and setup, the findings and the issues.
+- Only the person who logged a call can edit or delete it, even after they've left. Nobody can put a call in another's name, or change when it was logged.
 - A call's note may name a customer, so only its author and the leads can read it or search it. Nobody else can tell whether there is one.
 - Only a lead can add, rename, retire or restore a complaint, a trait or a value.
+- Only a lead can record, change or delete an issue, and doing so changes no call.
 - Only a lead can invite people, see their email addresses, change their names or roles, or disable them.
 - Sample calls belong to nobody, and only a lead can add or remove them.
 
@@ -31,12 +27,19 @@ What's saved:
 - No value is called "Unknown".
 - A call is dated when it's logged, and can't be backdated. Only sample calls are spread over the past.
 - A deleted call's number is never used again.
+- An issue keeps its complaint and its one or two values for good, and no two issues have the same ones, even if one is fixed.
+- An issue's name follows the lists' rules, and is unique among issues. Its advice is up to 1,000 characters.
 
 What's shown:
 - A call whose trait is unknown is left out of both sides of every comparison that involves that trait.
 - A pair is listed only if it beats each of its traits alone.
+- An open issue sets aside every call that isn't clear of it, whatever the call's complaint. A fixed one sets aside only those that were already logged when it was marked. Both go by each call's present answers.
+- While one of its traits is retired, an issue is paused: it sets nothing aside, and gives no advice. A retired value or complaint doesn't affect it.
+- Unless "Include known issues" is on, no call that's set aside counts in a finding, a grid or a known pattern, and every other call counts.
+- With no issues, or with that switch on, every call counts. The switch doesn't apply to known patterns.
 
 ## Other rules
+- To beat a trait, a pair needs a higher share and a wider gap than that value has, both over all the calls where its trait is known and over just those where both traits are. A tie doesn't count.
 - "The rest" of a pair is every other call where both traits are known, including those with just one of the two values.
 - Only a raised share is listed, and a single value needs five calls on each side, as a pair does.
 - Findings are ordered by their evidence, then by their gap, and then by when their values were added. The headline is the first of them all, whether it's a pair or a single value, unless that could be chance.
@@ -45,7 +48,21 @@ What's shown:
 - A search of the calls, with its filters, can be up to 16,000 bytes long.
 - A period counts back from now, in days of 24 hours.
 - A call fits a known pattern if it matches a finding that has strong evidence over all time. Half of a strong pair doesn't count.
+- A call that fits open issues shows their names and advice, oldest first, in place of a known pattern, both when it's logged and on its own screen. A call that's set aside but fits no open issue can still fit a pattern of the other calls.
 - What's entered for a call stays in that browser until it's saved or discarded, or the agent signs out. That includes its note.
 - A trait that's added while an agent is filling in a call appears on their next one.
 - A warning about made-up calls counts just those in the figures beside it. A period that has none has no warning, and no button to remove them.
-- The usual lists and the sample can only be loaded while the lists are empty. Removing the sample leaves the lists and the team's own calls.
+- The usual lists and the sample can only be loaded while the lists are empty. Removing the sample leaves the lists, the issues and the team's own calls.
+- Findings and Compare say how many of the period's calls are set aside, counting each once, and say so if that's all of the chosen complaint's. With the switch on, they say how many such calls they include.
+- The switch is in the address. It's kept across complaints, periods and the links between Findings and Compare, including those in the bar at the top.
+- "See the N calls" opens just those N, and that table says how many more match but are set aside. Otherwise Calls lists everything.
+- Known issues lists open issues and then fixed ones, each with the last to be recorded first. A paused issue keeps its place, its bars and its chart.
+- An issue's own figures are over all time, and ignore other issues, so two issues may both count a call as set aside.
+- An issue's chart has the calls that fit it in each of the last eight weeks. The latest week is the same as "Last 7 days".
+- Reopening an issue forgets when it was fixed, so marking it again starts "since" afresh.
+- A finding can be recorded from a card that has gone stale, even if it's no longer listed.
+- There may be several leads, and any of them can demote or disable another.
+- People choose their own names, so a lookalike letter can imitate a colleague's.
+- A deleted note can't be read in the app, but the server's log of changes and its backups keep it for a time.
+- With every complaint retired, the first screen shows a new desk's welcome, and the old findings are reached by their addresses.
+- With ten traits, the findings stop between 400,000 and 500,000 calls in the period, counting those that are set aside.
