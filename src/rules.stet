@@ -120,3 +120,46 @@ pub fn gives_notes_to_authors(before: State, after: State) -> Bool {
 pub fn numbers_calls_up_to_last(before: State, after: State) -> Bool {
   after.calls.all_changes(before.calls, (number, _, _) => number <= after.last_number())
 }
+
+pub fn leaves_issues_alone(before: State, after: State) -> Bool {
+  after.issues.all_changes(before.issues, (_, _, _) => false)
+}
+
+pub fn leaves_calls_alone(before: State, after: State) -> Bool {
+  after.calls.all_changes(before.calls, (_, _, _) => false)
+    and after.notes.all_changes(before.notes, (_, _, _) => false)
+}
+
+pub fn keeps_findings_of_issues(before: State, after: State) -> Bool {
+  after.issues.all_changes(before.issues, (_, old_issue, new_issue) => {
+    earlier = old_issue else return true
+    later = new_issue else return true
+    later.complaint_id == earlier.complaint_id and later.conditions == earlier.conditions
+  })
+}
+
+pub fn records_only_new_findings(before: State, after: State) -> Bool {
+  after.issues.all_changes(before.issues, (id, old_issue, new_issue) => {
+    if old_issue is not none { return true }
+    issue = new_issue else return true
+    after.issues.all().to_list().all(((other_id, other)) => {
+      other_id == id or other.complaint_id != issue.complaint_id or other.conditions != issue.conditions
+    })
+  })
+}
+
+pub fn gives_issues_own_names(before: State, after: State) -> Bool {
+  after.issues.all_changes(before.issues, (id, old_issue, new_issue) => {
+    issue = new_issue else return true
+    old_issue?.name == issue.name or after.issues.all().to_list().all(((other_id, other)) => {
+      other_id == id or naming.key(other.name) != naming.key(issue.name)
+    })
+  })
+}
+
+pub fn records_only_listed_entries(before: State, after: State) -> Bool {
+  after.issues.all_changes(before.issues, (_, _, new_issue) => {
+    issue = new_issue else return true
+    after.lists_all(issue.complaint_id, issue.conditions)
+  })
+}

@@ -6,6 +6,7 @@ import server/private_rows { Private }
 import server/saved_state
 import server/store
 import ../share/catalog { EntryName }
+import ../share/contrast { Condition }
 import ./naming
 import ./roles { Role }
 import ./rules
@@ -56,12 +57,32 @@ pub CallIndexes is store.Indexes<Int, Call> {
 
 pub type NoteText = Text where it.char_count() <= 1_000, "Keep the note to 1,000 characters."
 
+pub type Advice = Text where it.char_count() <= 1_000, "Keep the advice to 1,000 characters."
+
+// One value, or a pair in the order of its traits, so that a finding can only be written one way.
+pub type Conditions = List<Condition>
+  where it.size == 1 or (it.size == 2 and it[0].trait_id < it[1].trait_id)
+
+// When an issue was marked fixed. `last_call` is the newest call's number then. Unlike the time, it
+// tells the calls before from those since even if the clock is set back.
+pub data Fix { at: Moment, last_call: Int }
+
+// A finding that a lead has recorded. It's open while it has no `fix`.
+pub data Issue {
+  complaint_id: Int,
+  conditions: Conditions,
+  name: EntryName,
+  advice: Advice,
+  fix: Fix? = none,
+}
+
 pub type State {
   // By user id. Show these to others, and not email addresses.
   pub names: store.Table<Text, UserName> = store.Table(),
   pub entries: store.Table<Int, Entry, store.InMemory, EntryIndexes> = store.Table(),
   pub calls: store.Table<Int, Call, store.InMemory, CallIndexes> = store.Table(),  // by number
   pub notes: store.Table<Int, Private<NoteText>> = store.Table(),  // by their call's number
+  pub issues: store.Table<Text, Issue> = store.Table(),  // by id, and so oldest first
   last_call_number: Int = 0,
 }
 
@@ -84,6 +105,14 @@ pub fn State.offers(self, list: ListId, id: Int) -> Bool {
 
 pub fn State.offers_value(self, trait_id: Int, value_id: Int) -> Bool {
   @offers(:traits, trait_id) and @offers(:values_of(trait_id), value_id)
+}
+
+// Whether the complaint and the values are on their lists, even if they've been retired.
+pub fn State.lists_all(self, complaint_id: Int, conditions: [Condition]) -> Bool {
+  @entries.get(complaint_id)?.list == :complaints and conditions.all(it => {
+    @entries.get(it.trait_id)?.list == :traits
+      and @entries.get(it.value_id)?.list == :values_of(it.trait_id)
+  })
 }
 
 // What a sample call shows in place of an agent's name.
@@ -117,7 +146,7 @@ pub State is saved_state.Stored {
   // nothing is saved. A rule with a `proved require` is also proved of every mutation.
   fn rules(before: State, after: State, edit tx: saved_state.Tx) {
     // A new table won't compile until it's listed here.
-    State { names: _, entries: _, calls: _, notes: _, last_call_number: _ } = after
+    State { names: _, entries: _, calls: _, notes: _, issues: _, last_call_number: _ } = after
     (user_id, is_lead) = (copy tx.user_id, roles.is_lead(tx.role))
 
     kept_lists = tx.keeps_rule(
@@ -187,6 +216,34 @@ pub State is saved_state.Stored {
       rules.gives_only_own_names(before, after),
     )
     proved require kept_apart
+
+    kept_issues = tx.keeps_rule(
+      "only a lead can record, change or delete an issue",
+      is_lead or rules.leaves_issues_alone(before, after),
+    )
+    proved require kept_issues
+
+    kept_separate = tx.keeps_rule(
+      "no change touches both an issue and a call",
+      rules.leaves_issues_alone(before, after) or rules.leaves_calls_alone(before, after),
+    )
+    proved require kept_separate
+
+    kept_findings = tx.keeps_rule(
+      "an issue keeps its complaint and its values",
+      rules.keeps_findings_of_issues(before, after),
+    )
+    proved require kept_findings
+
+    kept_single =
+      tx.keeps_rule("no finding is recorded twice", rules.records_only_new_findings(before, after))
+    proved require kept_single
+
+    kept_distinct = tx.keeps_rule(
+      "no issue is given a name that's another's",
+      rules.gives_issues_own_names(before, after),
+    )
+    proved require kept_distinct
   }
 
   // A start also checks these of rows that another build saved, as in a backup.
@@ -202,6 +259,10 @@ pub State is saved_state.Stored {
     checks.guard_rule(
       "no call is numbered past the last",
       rules.numbers_calls_up_to_last(before, after),
+    )
+    checks.guard_rule(
+      "an issue's complaint and values are on their lists",
+      rules.records_only_listed_entries(before, after),
     )
   }
 }

@@ -3,7 +3,7 @@
 
 // Returns whether the rules let `user_id` make this edit, starting from a State in which Ann has
 // logged call 1, with a note. Call 0 is a sample, and call 2 has been deleted. The entries from 20
-// up are retired, or belong to a retired trait.
+// up are retired, or belong to a retired trait. There's one issue, "a".
 fn is_allowed(user_id: Str, role: Int = 0, make_edit: fn(edit State)) -> Bool {
   var before = State {}
   before.entries.insert(1, Entry { list: :complaints, name: "Restarts" })
@@ -17,6 +17,7 @@ fn is_allowed(user_id: Str, role: Int = 0, make_edit: fn(edit State)) -> Bool {
   before.calls.insert(1, call_by("ann"))
   before.last_call_number = 2
   before.notes.insert(1, Private("ann", "Ring back"))
+  before.issues.insert("a", power_dip())
   var after = copy before, tx = saved_state.fake_tx(user_id, Moment.epoch(), role)
   make_edit(edit after)
   saved_state.run_rules(before, after, edit tx)
@@ -27,6 +28,10 @@ pub fn empty() -> State { State {} }
 
 fn call_by(agent_id: Text?) -> Call {
   Call { agent_id, logged_at: Moment.epoch(), complaint_id: 1, setup: Setup() }
+}
+
+fn power_dip() -> Issue {
+  Issue { complaint_id: 1, conditions: [Condition(10, 11)], name: "Power dip", advice: "" }
 }
 
 fn add(edit db: State, call: Call) { _ = db.add_call(call) }
@@ -179,6 +184,45 @@ test "only a call's author can change its note, which is deleted with the call" 
   expect not is_allowed("ann", db => db.calls.remove(1))
 }
 
+test "only a lead can record, change or delete an issue" {
+  rank = each(0, Role.lead.rank())
+  (other, fix) = (
+    Issue { ..power_dip(), complaint_id: 20, name: "Hum" },
+    Fix { at: Moment.epoch(), last_call: 2 },
+  )
+  expect is_allowed("lee", rank, db => db.issues.put("b", other)) == (rank > 0)
+  expect is_allowed("lee", rank, db => db.issues.put("a", Issue { ..power_dip(), fix }))
+    == (rank > 0)
+  expect is_allowed("lee", rank, db => db.issues.remove("a")) == (rank > 0)
+}
+
+test "no change touches both an issue and a call, even the lead's own" {
+  (touches_issue, touches_note) = (each(false, true), each(false, true))
+  is_accepted = is_allowed("ann", Role.lead.rank(), db => {
+    if touches_note { db.notes.remove(1) } else { db.calls.remove(0) }
+    if touches_issue { db.issues.remove("a") }
+  })
+
+  expect is_accepted == not touches_issue
+}
+
+fn may_save(id: Text, issue: Issue) -> Bool {
+  is_allowed("lee", Role.lead.rank(), db => db.issues.put(id, issue))
+}
+
+test "an issue keeps its complaint and its values" {
+  expect may_save("a", Issue { ..power_dip(), name: "POWER DIP", advice: "Ring back" })
+  expect not may_save("a", Issue { ..power_dip(), complaint_id: 20 })
+  expect not may_save("a", Issue { ..power_dip(), conditions: [Condition(10, 21)] })
+}
+
+test "no two issues have the same finding, or the same name" {
+  other = Issue { ..power_dip(), conditions: [Condition(10, 11), Condition(22, 23)], name: "Hum" }
+  expect may_save("b", other)
+  expect not may_save("b", Issue { ..power_dip(), name: "Hum" })
+  expect not may_save("b", Issue { ..other, name: "power  DIP" })
+}
+
 // Returns whether the invariants are true of a backup that has Ann's call 1, and then this damage.
 fn is_sound(damage: fn(edit State)) -> Bool {
   var db = State {}
@@ -187,10 +231,12 @@ fn is_sound(damage: fn(edit State)) -> Bool {
   db.entries.insert(11, Entry { list: :values_of(10), name: "C wire", is_retired: true })
   add(edit db, Call { ..call_by("ann"), setup: Map.of([10], id => (id, 11)) })
   db.notes.insert(1, Private("ann", "Ring back"))
+  db.issues.insert("a", power_dip())
   damage(edit db)
   rules.uses_only_listed_entries(State {}, db)
     and rules.gives_notes_to_authors(State {}, db)
     and rules.numbers_calls_up_to_last(State {}, db)
+    and rules.records_only_listed_entries(State {}, db)
 }
 
 test "the invariants refuse rows that no change could have saved" {
@@ -200,4 +246,9 @@ test "the invariants refuse rows that no change could have saved" {
   expect not is_sound(db => db.notes.put(1, Private("bo", "Ring back")))
   expect not is_sound(db => db.notes.put(2, Private("ann", "Ring back")))
   expect not is_sound(db => { db.last_call_number = 0 })
+  expect not is_sound(db => db.issues.put("a", Issue { ..power_dip(), complaint_id: 10 }))
+  expect not is_sound(db => db.issues.put("a", Issue {
+    ..power_dip(),
+    conditions: [Condition(10, 1)],
+  }))
 }
