@@ -5,12 +5,19 @@ import server/backend { Staff, User }
 import server/private_rows
 import ../share/period { Period }
 import ./roles
-import ./state { Call, Entry, NoteText, State }
+import ./state { Call, Entry, Issue, NoteText, State }
 
 // Only a lead is given a `Staff`, so nobody else can get an entry to change.
 pub fn entry_to_change(db: State, _lead: Staff, id: Int) -> Entry {
   db.entries.get(id) else fail calls.not_found("That isn't on any list.")
 }
+
+pub fn issue_to_change(db: State, _lead: Staff, id: Text) -> Issue {
+  db.issues.get(id) else fail calls.not_found("There's no such issue. It may have been deleted.")
+}
+
+// The whole team may see every issue. Returns each with its id, oldest first.
+pub fn issues(db: State, _user: User) -> List<(Text, Issue)> { db.issues.all().to_list() }
 
 // The whole team may see every call.
 pub fn call(db: State, _user: User, number: Int) -> Call {

@@ -2,9 +2,11 @@ import calls { Edit }
 import server/access_test { Customer }
 import server/scenarios { TestClient, anonymous }
 import server/two_worlds
+import ../share/contrast { Condition }
 import ./account { joined, signed_in }
 import ./call_log
 import ./desk { add_lists, details }
+import ./issues { Description, record_as }
 import ./main { play }
 import ./people { invited }
 import ./lists { entry_named }
@@ -20,6 +22,7 @@ test "each route keeps users apart" with scenarios {
     :shared("/_calls/samples/count"),
     :shared("/_calls/crossing/grid"),
     :shared("/_calls/findings/*"),
+    :shared("/_calls/issues/all"),
     :shared("/_calls/call_log/one"),
     :shared("/_calls/call_search/list"),
     :shared("/_calls/call_search/agents"),
@@ -40,6 +43,7 @@ test "only a lead can tell what an agent's email address is" with scenarios {
     )
 
     try_setting_up(bo)
+    try_recording(bo)
   })
 }
 
@@ -55,6 +59,7 @@ test "an agent can't tell what's in another's note, or whether there is one" wit
     )
 
     try_setting_up(bo)
+    try_recording(bo)
   })
 }
 
@@ -64,6 +69,13 @@ fn try_setting_up(agent: TestClient) {
     expect agent.post_call(Server.samples.set_up(with_calls)).status() == 403
     expect anonymous().post_call(Server.samples.set_up(with_calls)).status() == 401
   }
+}
+
+// Nor can it guess a finding to record.
+fn try_recording(agent: TestClient) {
+  request = Server.issues.record(1, [Condition(3, 4)], Description { name: "Dip", advice: "" })
+  expect agent.post_call(request).status() == 403
+  expect anonymous().post_call(request).status() == 401
 }
 
 fn play_with_lists(scene: fn()) {
@@ -88,12 +100,14 @@ fn set_up_users(name: Str) -> Customer {
   // here would give the second user's call more answers than the first's, which it doesn't allow.
   _ = lead.send(Server.lists.add(:complaints, "Hums {number}"))
   _ = lead.send(Server.lists.add(:values_of(entry_named(lead, "Version").id), "5.{number}"))
+  record_as(lead, "Issue {number}", "Hums {number}", ["4.1"])
   Customer {
     people: [user],
     staff: [lead],  // They may see every user's data.
     staff_only: [
       "/_calls/people/*", "/_calls/lists/add", "/_calls/lists/rename", "/_calls/lists/set_retired",
-      "/_calls/samples/set_up", "/_calls/samples/remove",
+      "/_calls/samples/set_up", "/_calls/samples/remove", "/_calls/issues/record",
+      "/_calls/issues/update", "/_calls/issues/set_fixed", "/_calls/issues/delete",
     ],
     refused: [(signed_out, "/_calls/account/me"), (leaver, only_for_the_team)],
   }

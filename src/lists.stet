@@ -117,9 +117,8 @@ export mutation set_retired(lead: Staff, edit db: State, seen: Seen<Choice>, is_
 fn free_name(db: State, list: ListId, id: Int, typed: Str) -> EntryName {
   claim if succeeds and list is :values_of(_) { naming.key(result) != "unknown" }
 
-  name = EntryName.of(Text(unicode.trim(typed))) else fail calls.invalid("Enter a name.")
+  name = trimmed_name(typed)
   key = naming.key(name)
-  if key.is_empty() { fail calls.invalid("Enter a name.") }
 
   // Such a value would be compared like any other, and so bring back the calls that are left out.
   if list is :values_of(_) and key == "unknown" {
@@ -135,5 +134,12 @@ fn free_name(db: State, list: ListId, id: Int, typed: Str) -> EntryName {
     fail calls.invalid("“{other.name}” is already on this list.")
   }
 
+  name
+}
+
+// Refuses a name that would be drawn as nothing.
+pub fn trimmed_name(typed: Str) -> EntryName {
+  name = EntryName.of(Text(unicode.trim(typed))) else fail calls.invalid("Enter a name.")
+  if naming.key(name).is_empty() { fail calls.invalid("Enter a name.") }
   name
 }

@@ -11,6 +11,7 @@ import ./call_log { Details }
 import ./call_search
 import ./crossing
 import ./findings
+import ./issues
 import ./lists
 import ./samples
 import ./state { NoteText, State }
@@ -127,6 +128,7 @@ pub fn hidden_in_the_other_queries(edit db: State, user: User, change: NoteChang
     it => (
       call_search.my_latest(user, it),
       call_search.agents(user, it),
+      issues.all(user, it),
       lists.all(user, it),
       samples.count(user, it),
       account.me(user, it),
@@ -161,6 +163,7 @@ spec fn look_alike(one: State, other: State, user: User) -> Bool {
   one.last_number() == other.last_number()
     and (every id: Text { identical(one.names.row(id), other.names.row(id)) })
     and (every id: Int { identical(one.entries.row(id), other.entries.row(id)) })
+    and (every id: Text { identical(one.issues.row(id), other.issues.row(id)) })
     and every number: Int {
       (note, other_note) = (one.notes.row(number), other.notes.row(number))
       identical(one.calls.row(number), other.calls.row(number))

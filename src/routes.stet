@@ -7,6 +7,7 @@ import ./call_log
 import ./call_search
 import ./crossing
 import ./findings
+import ./issues
 import ./lists
 import ./people
 import ./reset
@@ -26,6 +27,7 @@ pub fn add(edit router: backend.Router) {
   call_search.add_routes(edit router)
   crossing.add_routes(edit router)
   findings.add_routes(edit router)
+  issues.add_routes(edit router)
   lists.add_routes(edit router)
   people.add_routes(edit router)
   reset.add_routes(edit router)

@@ -1,0 +1,145 @@
+// Findings that a lead has recorded as known issues.
+import calls { Edit, Seen }
+import server/backend { Staff, Tx, User }
+import ../share/catalog { EntryName }
+import ../share/contrast { Condition }
+import ./access
+import ./lists
+import ./naming
+import ./state { Conditions, Fix, Issue, State }
+
+pub type Advice = state.Advice
+
+// All that a lead types about an issue.
+pub data Description { name: EntryName, advice: Advice }
+
+pub data KnownIssue {
+  key id: Text,
+  description: Description,
+  complaint_id: Int,
+  conditions: List<Condition>,
+  fixed_at: Moment?,
+}
+
+// The oldest comes first.
+export query all(user: User, db: State) -> List<KnownIssue> {
+  access.issues(db, user).map(((id, issue)) => shown(id, issue))
+}
+
+pub fn shown(id: Text, issue: Issue) -> KnownIssue {
+  KnownIssue {
+    id,
+    description: description_of(issue),
+    complaint_id: issue.complaint_id,
+    conditions: issue.conditions,
+    fixed_at: issue.fix?.at,
+  }
+}
+
+fn description_of(issue: Issue) -> Description {
+  Description { name: issue.name, advice: issue.advice }
+}
+
+// `conditions` are as the finding has them. Returns the issue's id.
+export mutation record(
+  _lead: Staff,
+  edit db: State,
+  edit tx: Tx,
+  complaint_id: Int,
+  conditions: Conditions,
+  description: Description,
+) -> Text {
+  claim if succeeds {
+    old db.issues.row(result) is none
+      and db.issues.differs_only_at(old db.issues, result)
+      and db.issues.row(result) is some(saved)
+      and saved.complaint_id == complaint_id
+      and saved.conditions == conditions
+      and saved.advice == description.advice
+      and saved.fix is none
+  }
+
+  if not db.lists_all(complaint_id, conditions) { fail calls.invalid("That isn't a finding.") }
+  if db.issues.all()
+        .to_list()
+        .first_where(((_, it)) => it.complaint_id == complaint_id and it.conditions == conditions)
+      is some((_, other)) {
+    fail calls.invalid("This finding is already recorded, as “{other.name}”.")
+  }
+
+  id = tx.new_id()
+  name = free_name(db, id, description.name)
+  db.issues.insert(id, Issue { complaint_id, conditions, name, advice: description.advice })
+  id
+}
+
+export mutation update(
+  lead: Staff,
+  edit db: State,
+  id: Text,
+  change: Edit<Description>,
+) -> Description {
+  claim db.issues.differs_only_at(old db.issues, id)
+  claim if succeeds {
+    old db.issues.row(id) is some(earlier)
+      and db.issues.row(id) == Issue { ..earlier, name: result.name, advice: result.advice }
+      and result.advice == change.over(description_of(earlier)).advice
+  }
+
+  issue = access.issue_to_change(db, lead, id)
+  typed = change.over(description_of(issue))
+  changed = Issue { ..issue, name: free_name(db, id, typed.name), advice: typed.advice }
+  db.issues.put(id, changed)
+  description_of(changed)
+}
+
+// Marks an issue fixed, or reopens it. One that's already fixed keeps its mark.
+export mutation set_fixed(
+  lead: Staff,
+  edit db: State,
+  edit tx: Tx,
+  seen: Seen<KnownIssue>,
+  is_fixed: Bool,
+) {
+  claim db.issues.differs_only_at(old db.issues, seen.value.id)
+  claim if succeeds {
+    old db.issues.row(seen.value.id) is some(earlier)
+      and db.issues.row(seen.value.id) is some(saved)
+      and saved == Issue { ..earlier, fix: saved.fix }
+      and if is_fixed {
+        saved.fix == (earlier.fix else Fix { at: tx.now, last_call: db.last_number() })
+      } else {
+        saved.fix is none
+      }
+  }
+
+  id = seen.value.id
+  issue = access.issue_to_change(db, lead, id)
+  seen.check_unchanged(shown(id, issue))
+  fix = issue.fix else Fix { at: tx.now, last_call: db.last_number() }
+  db.issues.put(id, Issue { ..issue, fix: if is_fixed { fix } else { none } })
+}
+
+export mutation delete(lead: Staff, edit db: State, seen: Seen<KnownIssue>) {
+  claim db.issues.differs_only_at(old db.issues, seen.value.id)
+  claim if succeeds { db.issues.row(seen.value.id) is none }
+
+  id = seen.value.id
+  if not db.issues.has(id) { return }
+  seen.check_unchanged(shown(id, access.issue_to_change(db, lead, id)))
+  db.issues.remove(id)
+}
+
+// Returns the name as it's to be saved, unless the issue `id` can't have it.
+fn free_name(db: State, id: Str, typed: Str) -> EntryName {
+  name = lists.trimmed_name(typed)
+  key = naming.key(name)
+  if db.issues.all()
+        .to_list()
+        .first_where(((other_id, it)) => other_id != id and naming.key(it.name) == key)
+      is some((_, other)) {
+    fail calls.invalid("There's already an issue called “{other.name}”.")
+  }
+
+  name
+}
