@@ -6,14 +6,15 @@ import ../share/period { Period }
 import ./access
 import ./comparing
 import ./evidence
-import ./findings { Basis, Evidence }
+import ./findings { Basis, Evidence, SetAside }
 import ./lists
+import ./setting_aside
 import ./state { State }
 
 pub data Cell { pair: Pair, evidence: Evidence }
 
 // `left_out` is how many calls lack one of the traits, or both, and `sample_count` is how many of
-// the period's calls are made up.
+// the period's calls are made up. Both are of the calls that count.
 pub data Crossing {
   complaint: Choice,
   rows: Trait,
@@ -21,6 +22,7 @@ pub data Crossing {
   cells: List<Cell>,
   left_out: Int,
   sample_count: Int,
+  set_aside: SetAside,
 }
 
 // A trait that isn't given, or has been retired, is replaced by the first that's free. The result
@@ -33,6 +35,7 @@ export query grid(
   rows_id: Int?,
   columns_id: Int?,
   period: Period,
+  include_issues: Bool = false,
 ) -> Crossing? {
   claim (succeeds and result is not none)
     == (findings.can_choose(db, complaint_id) and lists.active_trait_ids(db).size >= 2)
@@ -42,15 +45,16 @@ export query grid(
   }
 
   claim if succeeds and result is some(found) {
-    has_just_its_cells(found, findings.basis(db, found.complaint.id, period, now))
-      and found.sample_count == findings.samples_in(db, period, now)
+    has_just_its_cells(found, findings.basis(db, found.complaint.id, period, now, include_issues))
+      and found.sample_count == findings.samples_in(db, period, now, include_issues)
+      and setting_aside.tells_of(found.set_aside, db, access.logged_in(db, period, now), found.complaint.id, include_issues)
   }
 
   traits = lists.active_traits(db)
   complaint = try findings.choose(lists.choices(db, :complaints), complaint_id)
   (rows, columns) = try choose_two(traits, rows_id, columns_id)
 
-  logged = access.calls_in(db, user, period, now)
+  (logged, set_aside) = setting_aside.counted_calls(db, user, period, now, complaint.id, include_issues)
   sample_count = findings.count_samples(logged)
   observations = findings.observe(logged, complaint.id)
   pairs = comparing.pairs_of(observations, rows.id, columns.id)
@@ -62,6 +66,7 @@ export query grid(
     cells: pairs.map(pair => Cell { pair, evidence: evidence.for_pair(pair, comparison_count) }),
     left_out: observations.count(it => not (it.setup.has(rows.id) and it.setup.has(columns.id))),
     sample_count,
+    set_aside,
   }
 }
 

@@ -11,13 +11,18 @@ import ../share/period { Period }
 import ./call_search
 import ./crossing { Cell }
 import ./evidence { Evidence, most_modeled_calls, slow_rating }
-import ./findings { ComplaintCount, Finding, Pattern, Report }
+import ./findings { ComplaintCount, Finding, Pattern, Report, SetAside }
 import ./lists
-import ./state { Call, ListId, Setup, State }
+import ./state { Call, Conditions, Fix, Issue, ListId, Setup, State }
 
 const now: Now = Moment.epoch() + 24h * 365
 
-data Desk { complaints: List<Choice>, traits: List<Trait>, calls: List<Call> }
+data Desk {
+  complaints: List<Choice>,
+  traits: List<Trait>,
+  calls: List<Call>,
+  issues: List<Issue> = [],
+}
 
 // ## Drawing a desk
 
@@ -85,6 +90,29 @@ fn draw_desk(seed: u32, edit db: State) -> Desk {
   Desk { complaints: complaints + [unheard_of], traits, calls }
 }
 
+// Adds up to three issues, which may overlap. A fixed one was marked at any point among the calls.
+fn Desk.draw_issues(edit self, seed: u32, edit db: State) {
+  var rng = random.new(seed ^ 1)
+  for at in 0..rng.below(4) {
+    setup = draw_setup(edit rng, rng.sample(@traits, min(2, @traits.size)), 0.8)
+    values = setup.map((trait_id, value_id) => Condition { trait_id, value_id })
+    issue = Issue {
+      complaint_id: @complaints[rng.below(2)].id,
+      conditions: Conditions.of(values.sorted_by(it => it.trait_id)) else continue,
+      name: EntryName.of("Issue {at}") else panic("it's short"),
+      advice: "",
+      fix: if rng.chance(0.4) {
+        Fix { at: now, last_call: rng.below(@calls.size + 1) }
+      } else {
+        none
+      },
+    }
+
+    db.issues.insert("{at}", issue)
+    @issues.push(issue)
+  }
+}
+
 // ## The model
 
 table days_in(period: Period) -> Int {
@@ -94,12 +122,41 @@ table days_in(period: Period) -> Int {
   :ever    => 10_000
 }
 
-// The calls of one period, as they bear on one complaint.
-data Study { calls: List<Call>, complaint_id: Int, conditions: List<Condition> }
+fn Desk.is_paused(self, issue: Issue) -> Bool {
+  @traits.any(listed => listed.is_retired and issue.conditions.any(it => it.trait_id == listed.id))
+}
 
-fn Desk.study(self, complaint_id: Int, period: Period) -> Study {
+// `at` is the call's place in `calls`.
+fn Desk.sets_aside(self, issue: Issue, at: Int) -> Bool {
+  call = @calls[at]
+  is_clear = issue.conditions.any(it => knows(call, [it]) and not meets(call, [it]))
+  calls_by_then = issue.fix?.last_call else @calls.size
+  not @is_paused(issue) and not is_clear and at < calls_by_then
+}
+
+// The calls of one period, as they bear on one complaint.
+data Study {
+  calls: List<Call>,
+  set_aside: SetAside,
+  complaint_id: Int,
+  conditions: List<Condition>,
+}
+
+fn Desk.study(self, complaint_id: Int, period: Period, include_issues: Bool) -> Study {
+  var aside = List<Call>(), clear = List<Call>()
+  for at, call in @calls {
+    if call.logged_at < now - 24h * days_in(period) { continue }
+    if @issues.any(it => @sets_aside(it, at)) { aside.push(call) } else { clear.push(call) }
+  }
+
   Study {
-    calls: @calls.filter(it => it.logged_at >= now - 24h * days_in(period)),
+    calls: if include_issues { clear + aside } else { clear },
+    set_aside: SetAside {
+      calls: aside.size,
+      hits: aside.count(it => it.complaint_id == complaint_id),
+      hits_left: clear.count(it => it.complaint_id == complaint_id),
+      is_included: include_issues,
+    },
     complaint_id,
     conditions: @traits.filter(it => not it.is_retired).flat_map(conditions_of),
   }
@@ -219,8 +276,8 @@ fn in_order(found: [Finding]) -> List<Finding> {
   )
 }
 
-fn Desk.report(self, chosen: Choice, period: Period) -> Report {
-  study = @study(chosen.id, period)
+fn Desk.report(self, chosen: Choice, period: Period, include_issues: Bool = false) -> Report {
+  study = @study(chosen.id, period, include_issues)
   (pairs, singles) = (study.pairs(), study.singles())
   complaints = @complaints.map(complaint => ComplaintCount {
     complaint,
@@ -232,6 +289,7 @@ fn Desk.report(self, chosen: Choice, period: Period) -> Report {
     chosen,
     overall: study.tally(_ => true),
     sample_count: study.calls.count(it => it.agent_id is none),
+    set_aside: study.set_aside,
     comparison_count: study.comparison_count(),
     headline: in_order((pairs + singles).filter(it => it.evidence != :weak)).first_where(_ => true),
     pairs,
@@ -257,9 +315,30 @@ test "a report is what the model makes of the same calls" (seed: u32) {
     and e.kind is :not_found
 }
 
+test "a report looks past the issues as the model does, unless it includes them" (
+  seed: u32,
+  period: Period,
+) {
+  var db = state.empty()
+  var desk = draw_desk(seed, edit db)
+  (user, complaint) = (fake_user("agent 0"), copy desk.complaints[0])
+  before = findings.report(user, db, now, complaint.id, period) else panic("it's listed")
+  desk.draw_issues(seed, edit db)
+  expect findings.report(user, db, now, complaint.id, period) == desk.report(complaint, period)
+  set_aside = desk.study(complaint.id, period, true).set_aside
+  expect findings.report(user, db, now, complaint.id, period, include_issues: true)
+    == Report { ..before, set_aside }
+}
+
 test "a call fits the pattern that the model finds for it" (seed: u32) {
   var db = state.empty()
-  desk = draw_desk(seed, edit db)
+  var desk = draw_desk(seed, edit db)
+  expect_patterns(desk, db)
+  desk.draw_issues(seed, edit db)
+  expect_patterns(desk, db)
+}
+
+fn expect_patterns(desk: Desk, db: State) {
   for complaint in desk.complaints {
     report = desk.report(complaint, :ever)
     strong = in_order(report.pairs + report.singles).filter(it => it.evidence == :strong)
@@ -281,8 +360,15 @@ test "a call fits the pattern that the model finds for it" (seed: u32) {
   }
 }
 
-fn expect_grids(desk: Desk, db: State, complaint: Choice, period: Period) {
-  (study, active) = (desk.study(complaint.id, period), desk.traits.filter(it => not it.is_retired))
+fn expect_grids(
+  desk: Desk,
+  db: State,
+  complaint: Choice,
+  period: Period,
+  include_issues: Bool = false,
+) {
+  (study, active) =
+    (desk.study(complaint.id, period, include_issues), desk.traits.filter(it => not it.is_retired))
   for asked_rows in desk.traits {
     for asked_columns in desk.traits {
       found = crossing.grid(
@@ -293,6 +379,7 @@ fn expect_grids(desk: Desk, db: State, complaint: Choice, period: Period) {
         asked_rows.id,
         asked_columns.id,
         period,
+        include_issues: include_issues,
       )
       expect (found is none) == (active.size < 2)
       grid = found else continue
@@ -306,6 +393,8 @@ fn expect_grids(desk: Desk, db: State, complaint: Choice, period: Period) {
       expect grid.cells.sorted_by(
         it => (it.pair.first.condition.value_id, it.pair.second.condition.value_id)
       ) == cells.filter(it => it.pair.together.inside.calls > 0)
+      expect grid.set_aside == study.set_aside
+      expect grid.sample_count == study.calls.count(it => it.agent_id is none)
       expect grid.left_out
         == study.calls.count(it => not (it.setup.has(rows.id) and it.setup.has(columns.id)))
     }
@@ -317,6 +406,17 @@ test "a grid has the model's square for each pair that some call has" (seed: u32
   desk = draw_desk(seed, edit db)
   expect_grids(desk, db, desk.complaints[0], :ever)
   expect_grids(desk, db, desk.complaints[1], period)
+}
+
+test "a grid looks past the issues as the model does, unless it includes them" (
+  seed: u32,
+  period: Period,
+  include_issues: Bool,
+) {
+  var db = state.empty()
+  var desk = draw_desk(seed, edit db)
+  desk.draw_issues(seed, edit db)
+  expect_grids(desk, db, desk.complaints[0], period, include_issues: include_issues)
 }
 
 // The tests above would show little if the desks had nothing to find.

@@ -10,9 +10,11 @@ import ./access
 import ./comparing { Observation, Single }
 import ./evidence
 import ./lists
+import ./setting_aside
 import ./state { Call, State }
 
 pub type Evidence = evidence.Evidence
+pub type SetAside = setting_aside.SetAside
 
 // A value, or a pair of values, that's listed. Only a pair has `halves`.
 pub data Finding {
@@ -31,6 +33,7 @@ pub data Report {
   chosen: Choice,
   overall: Tally,
   sample_count: Int,
+  set_aside: SetAside,
   comparison_count: Int,
   headline: Finding?,
   pairs: List<Finding>,
@@ -45,18 +48,20 @@ export query report(
   now: Now,
   complaint_id: Int?,
   period: Period,
+  include_issues: Bool = false,
 ) -> Report? {
   claim (succeeds and result is not none) == can_choose(db, complaint_id)
   claim if succeeds and result is some(found) {
     is_chosen(db, complaint_id, found.chosen)
       and found.comparison_count == comparisons_in(db)
-      and found.sample_count == samples_in(db, period, now)
-      and counts_overall(found, basis(db, found.chosen.id, period, now))
+      and found.sample_count == samples_in(db, period, now, include_issues)
+      and setting_aside.tells_of(found.set_aside, db, access.logged_in(db, period, now), found.chosen.id, include_issues)
+      and counts_overall(found, basis(db, found.chosen.id, period, now, include_issues))
   }
 
   claim if succeeds and result is some(found) {
-    are_the_singles(found.singles, basis(db, found.chosen.id, period, now))
-      and are_the_pairs(found.pairs, basis(db, found.chosen.id, period, now))
+    are_the_singles(found.singles, basis(db, found.chosen.id, period, now, include_issues))
+      and are_the_pairs(found.pairs, basis(db, found.chosen.id, period, now, include_issues))
   }
 
   claim if succeeds and result is some(found) {
@@ -68,14 +73,14 @@ export query report(
   claim if succeeds and result is some(found) {
     every counted in found.complaints {
       lists.is_on(db, :complaints, counted.complaint)
-        and counted.calls == access.logged_in(db, period, now)
+        and counted.calls == setting_aside.counted_in(db, period, now, include_issues)
           .count(((_, call)) => call.complaint_id == counted.complaint.id)
     }
   }
 
   complaints = lists.choices(db, :complaints)
   chosen = try choose(complaints, complaint_id)
-  logged = access.calls_in(db, user, period, now)
+  (logged, set_aside) = setting_aside.counted_calls(db, user, period, now, chosen.id, include_issues)
   (counted, sample_count) = (count_complaints(complaints, logged), count_samples(logged))
   observations = observe(logged, chosen.id)
   traits = lists.active_traits(db)
@@ -85,6 +90,7 @@ export query report(
     chosen,
     overall: Tally { calls: observations.size, hits: observations.count(it => it.is_hit) },
     sample_count,
+    set_aside,
     comparison_count: count_comparisons(traits),
     headline: headline_of(pairs + singles),
     pairs,
@@ -105,14 +111,14 @@ pub data Pattern { complaint_id: Int, finding: Finding, sample_count: Int }
 export query pattern_of(user: User, db: State, now: Now, number: Int) -> Pattern? {
   claim succeeds == (db.calls.row(number) is not none)
   claim if succeeds and db.calls.row(number) is some(saved) {
-    is_pattern_of(result?.finding, saved, basis(db, saved.complaint_id, :ever, now))
+    is_pattern_of(result?.finding, saved, basis(db, saved.complaint_id, :ever, now, false))
       and (result is none or result?.complaint_id == saved.complaint_id)
   }
 
-  claim if succeeds and result is some(found) { found.sample_count == samples_in(db, :ever, now) }
+  claim if succeeds and result is some(found) { found.sample_count == samples_in(db, :ever, now, false) }
 
   call = access.call(db, user, number)
-  logged = access.calls_in(db, user, :ever, now)
+  (logged, _) = setting_aside.counted_calls(db, user, :ever, now, call.complaint_id, false)
   sample_count = count_samples(logged)
   observations = observe(logged, call.complaint_id)
   known = known_patterns(observations, lists.active_traits(db))

@@ -5,10 +5,10 @@ part of findings
 // What some findings are drawn from.
 pub spec data Basis { calls: List<Observation>, trait_ids: List<Int>, comparison_count: Int }
 
-// The period's calls, under the traits that haven't been retired.
-pub spec fn basis(db: State, complaint_id: Int, period: Period, now: Moment) -> Basis {
+// The period's calls that count, under the traits that haven't been retired.
+pub spec fn basis(db: State, complaint_id: Int, period: Period, now: Moment, include_issues: Bool) -> Basis {
   Basis {
-    calls: observed(access.logged_in(db, period, now), complaint_id),
+    calls: observed(setting_aside.counted_in(db, period, now, include_issues), complaint_id),
     trait_ids: lists.active_trait_ids(db),
     comparison_count: comparisons_in(db),
   }
@@ -21,8 +21,8 @@ spec fn observed(logged: [(Int, Call)], complaint_id: Int) -> [Observation] {
   })
 }
 
-pub spec fn samples_in(db: State, period: Period, now: Moment) -> Int {
-  access.logged_in(db, period, now).count(((_, call)) => call.agent_id is none)
+pub spec fn samples_in(db: State, period: Period, now: Moment, include_issues: Bool) -> Int {
+  setting_aside.counted_in(db, period, now, include_issues).count(((_, call)) => call.agent_id is none)
 }
 
 spec fn basis_of(calls: [Observation], traits: [Trait]) -> Basis {

@@ -2,12 +2,13 @@
 import tasks
 import extra/data_table { Query }
 import server/backend { Now, fake_user }
+import ../share/contrast { Condition }
 import ../share/period { Period }
 import ./call_search
 import ./crossing
 import ./findings
 import ./lists
-import ./state { Call, State }
+import ./state { Call, Fix, Issue, State }
 
 const now: Now = Moment.epoch() + 24h * 365
 const call_count = 10_000
@@ -53,7 +54,20 @@ fn ask(question: Question, db: State, period: Period) {
 }
 
 test "each query holds a call of its period once, and holds no others" {
-  db = old_desk()
+  var db = old_desk()
+
+  // There's no issue, or one that sets aside a single call, or one that sets aside all of them.
+  if each(none, some(1), some(call_count)) is some(last_call) {
+    fix = Fix { at: now, last_call }
+    db.issues.insert("a", Issue {
+      complaint_id: 1,
+      conditions: [Condition(2, 3)],
+      name: "Dip",
+      advice: "",
+      fix,
+    })
+  }
+
   for question in Question.all {
     for (period, bytes_per_call) in [(Period.quarter, 20), (Period.ever, 1000)] {
       limits = tasks.Limits { memory: bytes_per_call * call_count }

@@ -78,10 +78,11 @@ pub fn hidden_in_a_report(
   now: Now,
   complaint_id: Int?,
   period: Period,
+  include_issues: Bool,
 ) -> Proved fails nothing {
   claim result
 
-  hides(edit db, user, change, it => findings.report(user, it, now, complaint_id, period))
+  hides(edit db, user, change, it => findings.report(user, it, now, complaint_id, period, include_issues))
 }
 
 pub fn hidden_in_a_pattern(
@@ -105,6 +106,7 @@ pub fn hidden_in_a_grid(
   rows_id: Int?,
   columns_id: Int?,
   period: Period,
+  include_issues: Bool,
 ) -> Proved fails nothing {
   claim result
 
@@ -112,7 +114,7 @@ pub fn hidden_in_a_grid(
     edit db,
     user,
     change,
-    it => crossing.grid(user, it, now, complaint_id, rows_id, columns_id, period),
+    it => crossing.grid(user, it, now, complaint_id, rows_id, columns_id, period, include_issues),
   )
 }
 
