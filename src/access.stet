@@ -24,6 +24,12 @@ pub fn call(db: State, _user: User, number: Int) -> Call {
   db.calls.get(number) else fail calls.not_found("There's no such call. It may have been deleted.")
 }
 
+pub fn call_numbers(db: State, _user: User) -> List<Int> {
+  claim identical(result, db.calls.entries().map(((number, _)) => number))
+
+  db.calls.all().keys()
+}
+
 // Returns each call with its number, in the order of those.
 pub fn calls_in(db: State, _user: User, period: Period, now: Moment) -> List<(Int, Call)> {
   claim identical(result, logged_in(db, period, now))

@@ -14,6 +14,7 @@ import ./evidence { Evidence, most_modeled_calls, slow_rating }
 import ./findings { ComplaintCount, Finding, Pattern, Report, SetAside }
 import ./lists
 import ./state { Call, Conditions, Fix, Issue, ListId, Setup, State }
+import ./tracking { Figures }
 
 const now: Now = Moment.epoch() + 24h * 365
 
@@ -297,6 +298,24 @@ fn Desk.report(self, chosen: Choice, period: Period, include_issues: Bool = fals
   }
 }
 
+fn Desk.figures(self, issue: Issue) -> Figures {
+  cut = issue.fix?.last_call else @calls.size
+  whole_desk = @study(issue.complaint_id, :ever, true)
+  (before, since) =
+    (Study { ..whole_desk, calls: @calls[..cut] }, Study { ..whole_desk, calls: @calls[cut..] })
+  fitting =
+    @calls.filter(it => it.complaint_id == issue.complaint_id and meets(it, issue.conditions))
+  Figures {
+    set_aside: List.filled_by(@calls.size, at => at).count(at => @sets_aside(issue, at)),
+    before: before.contrast(issue.conditions, issue.conditions),
+    since: since.contrast(issue.conditions, issue.conditions),
+    weeks: [56, 49, 42, 35, 28, 21, 14, 7].map(days => {
+      start = now - 24h * days
+      fitting.count(it => it.logged_at >= start and (days == 7 or it.logged_at < start + 24h * 7))
+    }),
+  }
+}
+
 // ## The tests
 
 test "a report is what the model makes of the same calls" (seed: u32) {
@@ -417,6 +436,17 @@ test "a grid looks past the issues as the model does, unless it includes them" (
   var desk = draw_desk(seed, edit db)
   desk.draw_issues(seed, edit db)
   expect_grids(desk, db, desk.complaints[0], period, include_issues: include_issues)
+}
+
+test "the issues' order and figures are the model's" (seed: u32) {
+  var db = state.empty()
+  var desk = draw_desk(seed, edit db)
+  desk.draw_issues(seed, edit db)
+  newest_first = desk.issues.reversed()
+  listed = newest_first.filter(it => it.fix is none) + newest_first.filter(it => it.fix is not none)
+  expect tracking.overview(fake_user("agent 0"), db, now)
+      .map(it => (it.issue.description.name, it.is_paused, it.figures))
+    == listed.map(it => (it.name, desk.is_paused(it), desk.figures(it)))
 }
 
 // The tests above would show little if the desks had nothing to find.

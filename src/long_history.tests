@@ -9,6 +9,7 @@ import ./crossing
 import ./findings
 import ./lists
 import ./state { Call, Fix, Issue, State }
+import ./tracking
 
 const now: Now = Moment.epoch() + 24h * 365
 const call_count = 10_000
@@ -29,6 +30,11 @@ fn old_desk() -> State {
   db
 }
 
+// Every call fits it.
+fn dip() -> Issue {
+  Issue { complaint_id: 1, conditions: [Condition(2, 3)], name: "Dip", advice: "" }
+}
+
 test "a week's findings need no memory for the calls before it" {
   db = old_desk()
   limits = tasks.Limits { memory: 20 * call_count }
@@ -36,6 +42,13 @@ test "a week's findings need no memory for the calls before it" {
     limits: limits,
     () => findings.report(fake_user("ann"), db, now, none, :week),
   ) succeeds
+}
+
+test "an issue's figures need no memory for the calls, however many there are" {
+  var db = old_desk()
+  db.issues.insert("a", dip())
+  limits = tasks.Limits { memory: 20 * call_count }
+  expect tasks.isolated(limits: limits, () => tracking.overview(fake_user("ann"), db, now)) succeeds
 }
 
 type Question = report | grid | pattern | search | sort_by_agent | sort_by_complaint | sort_by_time
@@ -58,14 +71,7 @@ test "each query holds a call of its period once, and holds no others" {
 
   // There's no issue, or one that sets aside a single call, or one that sets aside all of them.
   if each(none, some(1), some(call_count)) is some(last_call) {
-    fix = Fix { at: now, last_call }
-    db.issues.insert("a", Issue {
-      complaint_id: 1,
-      conditions: [Condition(2, 3)],
-      name: "Dip",
-      advice: "",
-      fix,
-    })
+    db.issues.insert("a", Issue { ..dip(), fix: Fix { at: now, last_call } })
   }
 
   for question in Question.all {

@@ -15,6 +15,7 @@ import ./issues
 import ./lists
 import ./samples
 import ./state { NoteText, State }
+import ./tracking
 
 // Writing, rewriting or erasing the note of any one call.
 pub data NoteChange { number: Int, note: Private<NoteText>? }
@@ -116,6 +117,12 @@ pub fn hidden_in_a_grid(
     change,
     it => crossing.grid(user, it, now, complaint_id, rows_id, columns_id, period, include_issues),
   )
+}
+
+pub fn hidden_in_the_issues(edit db: State, user: User, change: NoteChange, now: Now) -> Proved fails nothing {
+  claim result
+
+  hides(edit db, user, change, it => tracking.overview(user, it, now))
 }
 
 // These take no arguments, and never refuse.

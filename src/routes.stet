@@ -13,6 +13,7 @@ import ./people
 import ./reset
 import ./samples
 import ./state { database }
+import ./tracking
 
 pub fn config() -> http.Config {
   http.Config {
@@ -32,6 +33,7 @@ pub fn add(edit router: backend.Router) {
   people.add_routes(edit router)
   reset.add_routes(edit router)
   samples.add_routes(edit router)
+  tracking.add_routes(edit router)
   backend.add_sign_out(edit router, database)
   router.background(() => account_mail.send_links(database))
 }
