@@ -17,6 +17,7 @@
 }
 
 aside > [role=status]:empty { position: absolute }
+.advice { white-space: pre-line; overflow-wrap: anywhere }
 .period { width: auto }
 .my-name { max-width: 9rem; overflow: hidden; text-overflow: ellipsis; white-space: nowrap }
 

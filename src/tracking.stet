@@ -11,7 +11,6 @@ const week_count = 8
 // These are over all calls, whatever other issues set aside. While the issue is open, `before` has
 // them all. `weeks` counts the calls that fit it, and has the oldest week first.
 pub data Figures { set_aside: Int, before: Contrast, since: Contrast, weeks: List<Int> }
-  where weeks.size == week_count
 
 pub data Tracked { issue: KnownIssue, is_paused: Bool, figures: Figures }
 

@@ -8,6 +8,7 @@ import ./call_screen
 import ./calls_screen
 import ./compare_screen
 import ./findings_screen
+import ./issues_screen
 import ./lists_screen
 import ./log_screen
 import ./people_screen

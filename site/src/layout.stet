@@ -42,6 +42,7 @@ pub view Shell(children: view()) in Layout {
         <NavLink section="compare" href="/compare">
           <Icon name={icons.layout_grid}/>"Compare"
         </NavLink>
+        <NavLink section="issues" href="/issues"><Icon name={icons.bookmark}/>"Known issues"</NavLink>
         <NavLink section="log" href="/log"><Icon name={icons.phone_incoming}/>"Log a call"</NavLink>
         <NavLink section="calls" href="/calls"><Icon name={icons.list}/>"Calls"</NavLink>
         if @me.is_lead {
