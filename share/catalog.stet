@@ -29,3 +29,6 @@ pub fn Catalog.active_traits(self) -> List<Trait> { @traits.filter(it => not it.
 pub fn trait_filter(trait_id: Int) -> Text { "trait{trait_id}" }
 
 pub const unknown_filter_value = "unknown"
+
+// While this filter has any value, the table leaves out the calls that known issues set aside.
+pub const set_aside_filter = "set_aside"

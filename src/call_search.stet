@@ -2,14 +2,15 @@
 import calls
 import fields
 import text_search
-import extra/data_table { Query, ServerPage }
+import extra/data_table { Query }
 import extra/text_order
 import server/backend { Now, User }
-import ../share/catalog { trait_filter, unknown_filter_value }
+import ../share/catalog { set_aside_filter, trait_filter, unknown_filter_value }
 import ../share/period { Period }
 import ./access
 import ./account
 import ./lists
+import ./setting_aside
 import ./state { Call, State }
 
 pub data KnownValue { trait_id: Int, name: Text }
@@ -24,11 +25,14 @@ pub data CallRow {
 
 pub CallRow is fields.Fields
 
+// `set_aside` is how many more calls match, but are left out because of a known issue.
+pub data CallPage { rows: List<CallRow>, total: Int, query: Query, set_aside: Int }
+
 // Reading a Query takes time that grows with the square of its length. This is enough to tick every
 // filter on a desk with 200 agents, and 30 traits of 12 values each.
 const most_query_bytes = 16_000
 
-export query list(user: User, db: State, now: Now, query: Query) -> ServerPage<CallRow> {
+export query list(user: User, db: State, now: Now, query: Query) -> CallPage {
   if query.search.size + query.filter.size + query.sort.size > most_query_bytes {
     fail calls.invalid("That search is too long. Try fewer words or filters.")
   }
@@ -41,10 +45,16 @@ export query list(user: User, db: State, now: Now, query: Query) -> ServerPage<C
     found = with_words(db, found, notes, wanted.words)
   }
 
-  sorted_page(db, found, query)
+  matching = found.size
+  if wanted.hides_set_aside {
+    found = setting_aside.without_set_aside(found, setting_aside.in_force(db, user))
+  }
+
+  set_aside = matching - found.size
+  sorted_page(db, found, query, set_aside)
 }
 
-fn sorted_page(db: State, take found: List<(Int, Call)>, query: Query) -> ServerPage<CallRow> {
+fn sorted_page(db: State, take found: List<(Int, Call)>, query: Query, set_aside: Int) -> CallPage {
   order = query.order("-number")
   match order.field {
     "complaint" =>
@@ -56,10 +66,11 @@ fn sorted_page(db: State, take found: List<(Int, Call)>, query: Query) -> Server
 
   if order.is_descending { found.reverse() }
   page = query.page_of(found)
-  ServerPage {
+  CallPage {
     rows: page.rows.map(((number, call)) => row(db, number, call)),
     total: page.total,
     query: page.query,
+    set_aside,
   }
 }
 
@@ -91,6 +102,7 @@ data Wanted {
   agents: List<Text>,
   values_by_trait: Map<Int, List<Text>>,
   words: List<Text>,
+  hides_set_aside: Bool,
 }
 
 fn Wanted.read(db: State, query: Query) -> Wanted {
@@ -101,6 +113,7 @@ fn Wanted.read(db: State, query: Query) -> Wanted {
     agents: query.filter_values("agent"),
     values_by_trait: Map.of(traits, it => (it.id, query.filter_values(trait_filter(it.id)))),
     words: query.search_words(),
+    hides_set_aside: not query.filter_value(set_aside_filter).is_empty(),
   }
 }
 

@@ -2,6 +2,7 @@ import test_tabs { BrowserTab, css, role }
 import server/scenarios { day, move_clock, wait }
 import ./account { joined, signed_in }
 import ./desk { add_lists, log }
+import ./issues { record_as }
 import ./lists { entry_named }
 import ./main { play }
 import ./people { invited }
@@ -128,5 +129,27 @@ test "a call is found by whatever its row shows" {
         expect found.rows.map(it => "#{it.number}") == [number]
       }
     }
+  })
+}
+
+test "the table only leaves out what's set aside if it's asked to, and then says how many match" {
+  play(() => {
+    (lead, ann) = (add_lists(), joined("ann"))
+    log(lead, 1, "Restarts", ["4.1"])
+    log(lead, 1, "Restarts", ["4.2"], note: "Okafor")
+    log(lead, 1, "No heat", [])
+    record_as(lead, "Dip", "Restarts", ["4.2"])
+    tab = ann.open_tab("/calls")
+    expect numbers(tab) == ["#3", "#2", "#1"] and tab.count(css(".set-aside")) == 0
+
+    tab.visit("/calls?filter=set_aside:hide,complaint:1")
+    expect numbers(tab) == ["#1"]
+    expect tab.is_visible("This leaves out 1 matching call, set aside by known issues.")
+    tab.click("Include them")
+    expect numbers(tab) == ["#2", "#1"] and tab.count(css(".set-aside")) == 0
+
+    // The count mustn't give away what's in another's note.
+    query = Query { filter: "set_aside:hide", search: "okafor" }
+    expect [lead, ann].map(it => it.send(Server.call_search.list(query)).set_aside) == [1, 0]
   })
 }

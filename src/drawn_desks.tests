@@ -468,17 +468,26 @@ test "the drawn desks have pairs and singles of every rating" {
 
 test "the table has just the calls that a finding counts" (seed: u32, period: Period) {
   var db = state.empty()
-  desk = draw_desk(seed, edit db)
-  report = desk.report(desk.complaints[0], period)
+  var desk = draw_desk(seed, edit db)
+  desk.draw_issues(seed, edit db)
+  for include_issues in [false, true] { expect_tables(desk, db, period, include_issues) }
+}
+
+fn expect_tables(desk: Desk, db: State, period: Period, include_issues: Bool) {
+  report = desk.report(desk.complaints[0], period, include_issues: include_issues)
+  everything = desk.study(report.chosen.id, period, true)
+  hiding = if include_issues { "" } else { ",set_aside:hide" }
   for found in report.pairs + report.singles {
     filters = found.conditions.map(it => "{catalog.trait_filter(it.trait_id)}:{it.value_id}")
     query = Query {
-      filter: "{filters.join(",")},complaint:{report.chosen.id},period:{period.name}",
+      filter: "{filters.join(",")},complaint:{report.chosen.id},period:{period.name}{hiding}",
     }
 
     page = call_search.list(fake_user("agent 0"), db, now, query)
     expect page.total == found.contrast.inside.hits and not page.rows.is_empty()
+    expect page.total + page.set_aside == everything.tally(it => meets(it, found.conditions)).hits
     for row in page.rows {
+      expect include_issues or not desk.issues.any(it => desk.sets_aside(it, row.number - 1))
       call = desk.calls[row.number - 1]
       expect call.complaint_id == report.chosen.id and meets(call, found.conditions)
       expect call.logged_at >= now - 24h * days_in(period)

@@ -54,7 +54,7 @@ test "an issue's figures need no memory for the calls, however many there are" {
 type Question = report | grid | pattern | search | sort_by_agent | sort_by_complaint | sort_by_time
 
 fn ask(question: Question, db: State, period: Period) {
-  (user, query) = (fake_user("ann"), Query { filter: "period:{period.name}" })
+  (user, query) = (fake_user("ann"), Query { filter: "period:{period.name},set_aside:hide" })
   match question {
     :report => _ = findings.report(user, db, now, none, period)
     :grid => _ = crossing.grid(user, db, now, none, none, none, period)

@@ -1,7 +1,7 @@
 // The table of every call, with a column and a filter for each trait.
 import extra/data_table { Column, DataTable, FilterOption, Query }
 import widgets/relative_time { RelativeTime }
-import ../../share/catalog { Catalog, Choice, trait_filter, unknown_filter_value }
+import ../../share/catalog { Catalog, Choice, set_aside_filter, trait_filter, unknown_filter_value }
 import ../../share/period { Period }
 import ../../src/call_search { CallRow }
 import ../../src/lists
@@ -40,13 +40,24 @@ view CallsScreen(
     default_sort: "-number",
     server_total: @found.total,
     is_loading: @found.query != @query,
-    own_filters: ["period"],
+    own_filters: ["period", set_aside_filter],
     on.query: (@search, @filter, @sort, @page, @page_size) = value.parts(),
   )
 
   <title>"Calls"</title>
   <main class="flow">
     <h1>"Calls"</h1>
+    if @found.set_aside > 0 {
+      <p class="row muted set-aside">
+        <span>
+          "This leaves out {@found.set_aside.with_noun("matching call", "matching calls")}, set aside by "
+          <a href="/issues">"known issues"</a>"."
+        </span>
+        <button class="link" on.click={@table.show(@query.with_filter_value(set_aside_filter, ""))}>
+          "Include them"
+        </button>
+      </p>
+    }
     <DataTable table={@table} label="Calls" empty="No calls have been logged yet.">
       view filters() {
         <PeriodSelect
