@@ -47,14 +47,21 @@ export query grid(
   claim if succeeds and result is some(found) {
     has_just_its_cells(found, findings.basis(db, found.complaint.id, period, now, include_issues))
       and found.sample_count == findings.samples_in(db, period, now, include_issues)
-      and setting_aside.tells_of(found.set_aside, db, access.logged_in(db, period, now), found.complaint.id, include_issues)
+      and setting_aside.tells_of(
+        found.set_aside,
+        db,
+        access.logged_in(db, period, now),
+        found.complaint.id,
+        include_issues,
+      )
   }
 
   traits = lists.active_traits(db)
   complaint = try findings.choose(lists.choices(db, :complaints), complaint_id)
   (rows, columns) = try choose_two(traits, rows_id, columns_id)
 
-  (logged, set_aside) = setting_aside.counted_calls(db, user, period, now, complaint.id, include_issues)
+  (logged, set_aside) =
+    setting_aside.counted_calls(db, user, period, now, complaint.id, include_issues)
   sample_count = findings.count_samples(logged)
   observations = findings.observe(logged, complaint.id)
   pairs = comparing.pairs_of(observations, rows.id, columns.id)

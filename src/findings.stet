@@ -55,7 +55,13 @@ export query report(
     is_chosen(db, complaint_id, found.chosen)
       and found.comparison_count == comparisons_in(db)
       and found.sample_count == samples_in(db, period, now, include_issues)
-      and setting_aside.tells_of(found.set_aside, db, access.logged_in(db, period, now), found.chosen.id, include_issues)
+      and setting_aside.tells_of(
+        found.set_aside,
+        db,
+        access.logged_in(db, period, now),
+        found.chosen.id,
+        include_issues,
+      )
       and counts_overall(found, basis(db, found.chosen.id, period, now, include_issues))
   }
 
@@ -80,7 +86,8 @@ export query report(
 
   complaints = lists.choices(db, :complaints)
   chosen = try choose(complaints, complaint_id)
-  (logged, set_aside) = setting_aside.counted_calls(db, user, period, now, chosen.id, include_issues)
+  (logged, set_aside) =
+    setting_aside.counted_calls(db, user, period, now, chosen.id, include_issues)
   (counted, sample_count) = (count_complaints(complaints, logged), count_samples(logged))
   observations = observe(logged, chosen.id)
   traits = lists.active_traits(db)
@@ -115,7 +122,9 @@ export query pattern_of(user: User, db: State, now: Now, number: Int) -> Pattern
       and (result is none or result?.complaint_id == saved.complaint_id)
   }
 
-  claim if succeeds and result is some(found) { found.sample_count == samples_in(db, :ever, now, false) }
+  claim if succeeds and result is some(found) {
+    found.sample_count == samples_in(db, :ever, now, false)
+  }
 
   call = access.call(db, user, number)
   (logged, _) = setting_aside.counted_calls(db, user, :ever, now, call.complaint_id, false)

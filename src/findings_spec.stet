@@ -6,7 +6,13 @@ part of findings
 pub spec data Basis { calls: List<Observation>, trait_ids: List<Int>, comparison_count: Int }
 
 // The period's calls that count, under the traits that haven't been retired.
-pub spec fn basis(db: State, complaint_id: Int, period: Period, now: Moment, include_issues: Bool) -> Basis {
+pub spec fn basis(
+  db: State,
+  complaint_id: Int,
+  period: Period,
+  now: Moment,
+  include_issues: Bool,
+) -> Basis {
   Basis {
     calls: observed(setting_aside.counted_in(db, period, now, include_issues), complaint_id),
     trait_ids: lists.active_trait_ids(db),
@@ -22,7 +28,8 @@ spec fn observed(logged: [(Int, Call)], complaint_id: Int) -> [Observation] {
 }
 
 pub spec fn samples_in(db: State, period: Period, now: Moment, include_issues: Bool) -> Int {
-  setting_aside.counted_in(db, period, now, include_issues).count(((_, call)) => call.agent_id is none)
+  setting_aside.counted_in(db, period, now, include_issues)
+    .count(((_, call)) => call.agent_id is none)
 }
 
 spec fn basis_of(calls: [Observation], traits: [Trait]) -> Basis {

@@ -16,6 +16,10 @@ pub fn retire(lead: TestClient, name: Str) {
   lead.send(Server.lists.set_retired(Seen.of(entry_named(lead, name)), true))
 }
 
+pub fn restore(lead: TestClient, name: Str) {
+  lead.send(Server.lists.set_retired(Seen.of(entry_named(lead, name)), false))
+}
+
 fn add_by_form(tab: BrowserTab, label: Str, name: Str) {
   tab.type(label, name)
   tab.click("Add: {label}")

@@ -23,7 +23,9 @@ pub fn counted_calls(
   issues = in_force(db, user)
   logged = access.calls_in(db, user, period, now)
   calls = logged.count(((number, call)) => any_sets_aside(issues, number, call))
-  hits = logged.count(((number, call)) => call.complaint_id == complaint_id and any_sets_aside(issues, number, call))
+  hits = logged.count(
+    ((number, call)) => call.complaint_id == complaint_id and any_sets_aside(issues, number, call)
+  )
   all_hits = logged.count(((_, call)) => call.complaint_id == complaint_id)
   set_aside = SetAside { calls, hits, hits_left: all_hits - hits, is_included: include_issues }
   (if include_issues { logged } else { without_set_aside(logged, issues) }, set_aside)
@@ -82,15 +84,29 @@ pub spec fn is_set_aside(db: State, number: Int, call: Call) -> Bool {
   any (_, issue) in db.issues.entries() { is_set_aside_by(db, issue, number, call) }
 }
 
-pub spec fn counted_in(db: State, period: Period, now: Moment, include_issues: Bool) -> [(Int, Call)] {
+pub spec fn counted_in(
+  db: State,
+  period: Period,
+  now: Moment,
+  include_issues: Bool,
+) -> [(Int, Call)] {
   logged = access.logged_in(db, period, now)
   if include_issues { return logged }
   logged.filter(((number, call)) => not is_set_aside(db, number, call))
 }
 
-pub spec fn tells_of(found: SetAside, db: State, logged: [(Int, Call)], complaint_id: Int, include_issues: Bool) -> Bool {
+pub spec fn tells_of(
+  found: SetAside,
+  db: State,
+  logged: [(Int, Call)],
+  complaint_id: Int,
+  include_issues: Bool,
+) -> Bool {
   found.is_included == include_issues
     and found.calls == logged.count(((number, call)) => is_set_aside(db, number, call))
-    and found.hits == logged.count(((number, call)) => call.complaint_id == complaint_id and is_set_aside(db, number, call))
-    and found.hits + found.hits_left == logged.count(((_, call)) => call.complaint_id == complaint_id)
+    and found.hits == logged.count(
+      ((number, call)) => call.complaint_id == complaint_id and is_set_aside(db, number, call)
+    )
+    and found.hits + found.hits_left
+      == logged.count(((_, call)) => call.complaint_id == complaint_id)
 }

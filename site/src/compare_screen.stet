@@ -7,6 +7,7 @@ import ./getting_started { SampleNotice }
 import ./heat_grid { HeatGrid }
 import ./layout { PeriodSelect, Shell }
 import ./pair_panel { PairPanel }
+import ./set_aside_bar { AllSetAside, SetAsideBar, hides_complaint }
 
 view CompareScreen(
   edit complaint: Int? = none,
@@ -15,9 +16,10 @@ view CompareScreen(
   edit row: Int? = none,
   edit column: Int? = none,
   edit period: Period = :ever,
+  edit include_issues: Bool = false,
 ) at "/compare" in Shell {
   live catalog = await Server.lists.all()
-  live found = await Server.crossing.grid(@complaint, @rows, @columns, @period)
+  live found = await Server.crossing.grid(@complaint, @rows, @columns, @period, @include_issues)
   live traits = @catalog.active_traits().map(it => it.as_choice())
 
   <title>"Compare two traits"</title>
@@ -32,6 +34,10 @@ view CompareScreen(
     </header>
     if @found is some(grid) {
       chosen = chosen_cell(grid, @row, @column)
+      <SetAsideBar set_aside={grid.set_aside} include_issues={edit @include_issues}/>
+      if hides_complaint(grid.set_aside) {
+        <AllSetAside complaint={grid.complaint.name} count={grid.set_aside.hits}/>
+      }
       <div class="compare">
         <div class="stack">
           <div class="pickers">
@@ -69,7 +75,10 @@ view CompareScreen(
             complaint_id={grid.complaint.id}
             cell={cell}
             period={@period}
+            include_issues={grid.set_aside.is_included}
           />
+        } else if grid.set_aside.calls > 0 and not grid.set_aside.is_included {
+          <p class="empty">"Apart from those set aside, no call in this period has both of these traits."</p>
         } else {
           <p class="empty">"No call in this period has both of these traits."</p>
         }

@@ -7,6 +7,7 @@ import ./wording
 
 pub view FindingCard(catalog: Catalog, report: Report, finding: Finding, period: Period) {
   live contrast = finding.contrast
+  live include_issues = report.set_aside.is_included
   live left_out = report.overall.calls - @contrast.inside.calls - @contrast.outside.calls
 
   <article class="card stack finding" class.weak={finding.evidence is :weak}>
@@ -31,11 +32,11 @@ pub view FindingCard(catalog: Catalog, report: Report, finding: Finding, period:
       </ul>
     }
     <div class="row links">
-      <a href={wording.calls_link(report.chosen.id, finding.conditions, period)}>
+      <a href={wording.calls_link(report.chosen.id, finding.conditions, period, @include_issues)}>
         "See the {@contrast.inside.hits.with_noun("call", "calls")}"
       </a>
       if finding.conditions is [first, second] {
-        <a href={wording.grid_link(report.chosen.id, first, second, period)}>
+        <a href={wording.grid_link(report.chosen.id, first, second, period, @include_issues)}>
           "Compare these traits"
         </a>
       }

@@ -8,12 +8,13 @@ import ../../src/lists
 import ./finding_card { EvidenceBadge, FindingCard }
 import ./getting_started { SampleNotice, Welcome }
 import ./layout { PeriodSelect, Shell }
+import ./set_aside_bar { AllSetAside, SetAsideBar, hides_complaint }
 import ./wording
 
-view FindingsScreen(complaint: Int? = none, edit period: Period = :ever) at "/" in Shell {
+view FindingsScreen(complaint: Int? = none, edit period: Period = :ever, edit include_issues: Bool = false) at "/" in Shell {
   live me = await Server.account.me()
   live catalog = await Server.lists.all()
-  live found = await Server.findings.report(complaint, @period)
+  live found = await Server.findings.report(complaint, @period, @include_issues)
 
   <title>"Findings"</title>
   <main class="flow">
@@ -25,8 +26,11 @@ view FindingsScreen(complaint: Int? = none, edit period: Period = :ever) at "/" 
         </hgroup>
         <PeriodSelect period={@period} on.change={@period = value}/>
       </header>
-      <ComplaintLinks report={report} period={@period}/>
-      if report.overall.hits == 0 {
+      <SetAsideBar set_aside={report.set_aside} include_issues={edit @include_issues}/>
+      <ComplaintLinks report={report} period={@period} include_issues={@include_issues}/>
+      if hides_complaint(report.set_aside) {
+        <AllSetAside complaint={report.chosen.name} count={report.set_aside.hits}/>
+      } else if report.overall.hits == 0 {
         <p class="empty">"No calls about this have been logged in this period."</p>
       } else {
         <Headline catalog={@catalog} report={report}/>
@@ -65,12 +69,12 @@ view FindingsScreen(complaint: Int? = none, edit period: Period = :ever) at "/" 
   </main>
 }
 
-view ComplaintLinks(report: Report, period: Period) {
+view ComplaintLinks(report: Report, period: Period, include_issues: Bool) {
   <nav class="complaints" aria-label="Complaints">
     for counted in report.complaints key counted.complaint.id {
       complaint = counted.complaint
       <a
-        href="/?complaint={complaint.id}&period={period.name}"
+        href="/?complaint={complaint.id}&period={period.name}&include_issues={include_issues}"
         aria-current={if complaint.id == report.chosen.id { "page" }}
       >
         <span>

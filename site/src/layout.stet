@@ -29,6 +29,9 @@ pub view Plain(children: view()) in Layout { <main class="flow narrow">children(
 pub view Shell(children: view()) in Layout {
   live me = await Server.account.me()
 
+  // Findings and Compare share the switch, so their links keep it.
+  live includes_issues = router.query("include_issues") == "true"
+
   // Shows what the rest of the team does meanwhile.
   task live { await Server.follow_changes() }
 
@@ -38,8 +41,8 @@ pub view Shell(children: view()) in Layout {
         <Icon name={icons.blend}/><span class="app-name">"What the Failures Share"</span>
       </a>
       <nav>
-        <NavLink section="" href="/"><Icon name={icons.chart_bar}/>"Findings"</NavLink>
-        <NavLink section="compare" href="/compare">
+        <NavLink section="" href={if @includes_issues { "/?include_issues=true" } else { "/" }}><Icon name={icons.chart_bar}/>"Findings"</NavLink>
+        <NavLink section="compare" href={if @includes_issues { "/compare?include_issues=true" } else { "/compare" }}>
           <Icon name={icons.layout_grid}/>"Compare"
         </NavLink>
         <NavLink section="issues" href="/issues"><Icon name={icons.bookmark}/>"Known issues"</NavLink>

@@ -7,7 +7,7 @@ import ./bars { Conditions, PairedBars }
 import ./finding_card { EvidenceBadge }
 import ./wording
 
-pub view PairPanel(catalog: Catalog, complaint_id: Int, cell: Cell, period: Period) {
+pub view PairPanel(catalog: Catalog, complaint_id: Int, cell: Cell, period: Period, include_issues: Bool) {
   pair = cell.pair
   both = [pair.first.condition, pair.second.condition]
   hits = pair.together.inside.hits
@@ -25,7 +25,7 @@ pub view PairPanel(catalog: Catalog, complaint_id: Int, cell: Cell, period: Peri
       contrast={pair.second.alone}
     />
     if hits > 0 {
-      <a href={wording.calls_link(complaint_id, both, period)}>
+      <a href={wording.calls_link(complaint_id, both, period, include_issues)}>
         "See the {hits.with_noun("call", "calls")} with both"
       </a>
     }

@@ -1,5 +1,5 @@
 // How comparisons are put into words and links.
-import ../../share/catalog { Catalog, trait_filter }
+import ../../share/catalog { Catalog, set_aside_filter, trait_filter }
 import ../../share/contrast { Condition, Contrast, Tally }
 import ../../share/period { Period }
 
@@ -36,13 +36,14 @@ pub fn describe(catalog: Catalog, condition: Condition) -> Text {
 }
 
 // The table of calls, showing just those that meet all the conditions.
-pub fn calls_link(complaint_id: Int, conditions: [Condition], period: Period) -> Href {
+pub fn calls_link(complaint_id: Int, conditions: [Condition], period: Period, include_issues: Bool) -> Href {
   var filters = conditions.map(it => "{trait_filter(it.trait_id)}:{it.value_id}")
   filters.push("complaint:{complaint_id}")
   if period is not :ever { filters.push("period:{period.name}") }
+  if not include_issues { filters.push("{set_aside_filter}:hide") }
   "/calls?filter={filters.join(",")}"
 }
 
-pub fn grid_link(complaint_id: Int, row: Condition, column: Condition, period: Period) -> Href {
-  "/compare?complaint={complaint_id}&rows={row.trait_id}&columns={column.trait_id}&row={row.value_id}&column={column.value_id}&period={period.name}"
+pub fn grid_link(complaint_id: Int, row: Condition, column: Condition, period: Period, include_issues: Bool) -> Href {
+  "/compare?complaint={complaint_id}&rows={row.trait_id}&columns={column.trait_id}&row={row.value_id}&column={column.value_id}&period={period.name}&include_issues={include_issues}"
 }
