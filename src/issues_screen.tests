@@ -2,7 +2,7 @@ import test_tabs { BrowserTab, css, open_tab }
 import server/scenarios { day, kill, move_clock, start, wait }
 import ./account { joined, signed_in }
 import ./desk { log }
-import ./issues { mark, record_as, record_power_dip }
+import ./issues { issue_named, mark, record_as, record_power_dip }
 import ./lists { retire }
 import ./main { play }
 import ./samples
@@ -87,5 +87,69 @@ test "an issue outlasts a restart, and the sample" {
     expect tab.texts(css(".issue h2, .tally, .set-aside"))
       == ["Power dip", "No calls", "No calls", "Sets aside 0 calls."]
     expect weeks(tab) == "0 0 0 0 0 0 0 0"
+  })
+}
+
+fn start_recording(tab: BrowserTab, list: Str) {
+  tab.click(css("#{list} article:nth-of-type(1) button", text: "Record as a known issue"))
+}
+
+test "a lead records a finding from its card, which then names the issue" {
+  play(() => {
+    (lead, ann) = (signed_in("lead"), joined("ann"))
+    lead.send(Server.samples.set_up(true))
+    expect not ann.open_tab("/").screen().contains("Record as")
+    tab = lead.open_tab("/")
+    start_recording(tab, "pairs")
+    expect tab.is_visible("“Restarts” with Software: 4.2 and Wiring: No C-wire.")
+    tab.type("Name", "Power dip")
+    tab.type("Advice for agents", "Send a power adapter.")
+    tab.click("Record it")
+    expect tab.count(css("dialog")) == 0 and tab.is_visible("Restarts 98 calls")
+    expect issue_named(ann, "Power dip").description.advice == "Send a power adapter."
+
+    tab.click("Include known issues")
+    expect tab.texts(css("#pairs article:nth-of-type(1) :is(.recorded, button)"))
+      == ["Known issue: Power dip"]
+    expect tab.count(css(".recorded")) == 1
+    mark(lead, "Power dip", true)
+    log(lead, 5, "Restarts", ["4.2", "No C-wire"])
+    expect ann.open_tab("/").texts(css(".recorded")) == ["Known issue: Power dip, marked fixed"]
+  })
+}
+
+test "a card names only its own complaint's issue" {
+  play(() => {
+    lead = signed_in("lead")
+    lead.send(Server.samples.set_up(true))
+    record_as(lead, "Cold", "No heat", ["4.2", "No C-wire"])
+    expect lead.open_tab("/?include_issues=true").count(css(".recorded")) == 0
+  })
+}
+
+test "a blank name, a taken one and advice of 1,001 characters are refused, and the typing stays" {
+  play(() => {
+    lead = record_power_dip()
+    tab = lead.open_tab("/?complaint=2")
+    start_recording(tab, "singles")
+    refusals = [
+      (" ", 0, "Enter a name of up to 60 characters."),
+      ("power  DIP", 0, "There's already an issue called “Power dip”."),
+      ("Mesh", 1001, "Keep the advice to 1,000 characters."),
+    ]
+
+    for (name, length, message) in refusals {
+      tab.type("Name", name)
+      tab.type("Advice for agents", "é".repeat(length))
+      tab.click("Record it")
+      expect tab.is_visible(message) and lead.send(Server.issues.all()).size == 1
+    }
+
+    // The card goes, and the dialog doesn't.
+    lead.send(Server.samples.remove())
+    wait(3s)
+    tab.type("Advice for agents", "é".repeat(1000))
+    tab.click("Record it")
+    expect issue_named(lead, "Mesh").description.advice.char_count() == 1000
   })
 }

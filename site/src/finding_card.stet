@@ -2,10 +2,12 @@
 import ../../share/catalog { Catalog }
 import ../../share/period { Period }
 import ../../src/findings { Evidence, Finding, Report }
+import ../../src/issues { KnownIssue }
 import ./bars { Conditions, PairedBars }
 import ./wording
 
-pub view FindingCard(catalog: Catalog, report: Report, finding: Finding, period: Period) {
+pub view FindingCard(catalog: Catalog, report: Report, finding: Finding, period: Period, issues: [KnownIssue], may_record: Bool, on.record) {
+  live recorded = issues.first_where(it => it.complaint_id == report.chosen.id and it.conditions == finding.conditions)
   live contrast = finding.contrast
   live include_issues = report.set_aside.is_included
   live left_out = report.overall.calls - @contrast.inside.calls - @contrast.outside.calls
@@ -18,6 +20,12 @@ pub view FindingCard(catalog: Catalog, report: Report, finding: Finding, period:
         <strong class="gap">{wording.gap_in_points(@contrast)}</strong>
       </div>
     </div>
+    if @recorded is some(issue) {
+      <p class="recorded">
+        "Known issue: " <a href="/issues">{issue.description.name}</a>
+        if issue.fixed_at is not none { ", marked fixed" }
+      </p>
+    }
     <PairedBars
       contrast={@contrast}
       inside_label={if finding.halves.is_empty() { "With it" } else { "With both" }}
@@ -39,6 +47,9 @@ pub view FindingCard(catalog: Catalog, report: Report, finding: Finding, period:
         <a href={wording.grid_link(report.chosen.id, first, second, period, @include_issues)}>
           "Compare these traits"
         </a>
+      }
+      if may_record and @recorded is none {
+        <button class="link" on.click={on.record()}>"Record as a known issue"</button>
       }
       if @left_out > 0 {
         <span class="muted end left-out">"{@left_out.with_commas()} left out as unknown"</span>

@@ -1,12 +1,14 @@
 // The first screen, which shows what sets one complaint apart.
 import ../../share/catalog { Catalog }
-import ../../share/contrast { least_calls }
+import ../../share/contrast { Condition, least_calls }
 import ../../share/period { Period }
 import ../../src/account
 import ../../src/findings { Finding, Report }
+import ../../src/issues { KnownIssue }
 import ../../src/lists
 import ./finding_card { EvidenceBadge, FindingCard }
 import ./getting_started { SampleNotice, Welcome }
+import ./issue_dialogs { RecordDialog }
 import ./layout { PeriodSelect, Shell }
 import ./set_aside_bar { AllSetAside, SetAsideBar, hides_complaint }
 import ./wording
@@ -15,6 +17,10 @@ view FindingsScreen(complaint: Int? = none, edit period: Period = :ever, edit in
   live me = await Server.account.me()
   live catalog = await Server.lists.all()
   live found = await Server.findings.report(complaint, @period, @include_issues)
+  live known_issues = await Server.issues.all()
+
+  // The dialog is the screen's, since a new call can move a card out of sight while a lead types.
+  var recording: (Int, List<Condition>)? = none
 
   <title>"Findings"</title>
   <main class="flow">
@@ -41,6 +47,9 @@ view FindingsScreen(complaint: Int? = none, edit period: Period = :ever, edit in
             report={report}
             findings={report.pairs}
             period={@period}
+            issues={@known_issues}
+            may_record={@me.is_lead}
+            on.record={@recording = (report.chosen.id, value.conditions)}
             empty="No pair beats its traits alone."
           >
             <h2>"Pairs of traits"</h2>
@@ -52,6 +61,9 @@ view FindingsScreen(complaint: Int? = none, edit period: Period = :ever, edit in
             report={report}
             findings={report.singles}
             period={@period}
+            issues={@known_issues}
+            may_record={@me.is_lead}
+            on.record={@recording = (report.chosen.id, value.conditions)}
             empty="No single trait stands out."
           >
             <h2>"Single traits"</h2>
@@ -67,6 +79,9 @@ view FindingsScreen(complaint: Int? = none, edit period: Period = :ever, edit in
       />
     }
   </main>
+  if @recording is some((complaint_id, conditions)) {
+    <RecordDialog catalog={@catalog} complaint_id={complaint_id} conditions={conditions} on.close={@recording = none}/>
+  }
 }
 
 view ComplaintLinks(report: Report, period: Period, include_issues: Bool) {
@@ -121,6 +136,9 @@ view FindingList(
   report: Report,
   findings: [Finding],
   period: Period,
+  issues: [KnownIssue],
+  may_record: Bool,
+  on.record: Finding,
   empty: Str,
   children: view(),
   ...div,
@@ -131,7 +149,7 @@ view FindingList(
     <hgroup>children()</hgroup>
     if findings.is_empty() { <p class="empty">{empty}</p> }
     for finding in findings[..min(@limit, findings.size)] key finding.conditions {
-      <FindingCard catalog={catalog} report={report} finding={finding} period={period}/>
+      <FindingCard catalog={catalog} report={report} finding={finding} period={period} issues={issues} may_record={may_record} on.record={on.record(finding)}/>
     }
     if findings.size > @limit {
       <button class="ghost" on.click={@limit += 10}>

@@ -24,7 +24,7 @@ pub view PatternNote(catalog: Catalog, number: Int) {
     <div class="card stack pattern">
       <h2>"It fits a known pattern"</h2>
       <p>
-        "With {finding.conditions.map(it => wording.describe(catalog, it)).join(" and ")}, “{catalog.name_of(pattern.complaint_id)}” is {wording.percent(finding.contrast.inside)}% of calls, against {wording.percent(finding.contrast.outside)}% elsewhere."
+        "With {wording.describe_all(catalog, finding.conditions)}, “{catalog.name_of(pattern.complaint_id)}” is {wording.percent(finding.contrast.inside)}% of calls, against {wording.percent(finding.contrast.outside)}% elsewhere."
       </p>
       <SampleNotice count={pattern.sample_count}/>
       <a href="/?complaint={pattern.complaint_id}">"See the findings"</a>

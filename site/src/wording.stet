@@ -35,6 +35,10 @@ pub fn describe(catalog: Catalog, condition: Condition) -> Text {
   "{trait_name(catalog, condition)}: {catalog.name_of(condition.value_id)}"
 }
 
+pub fn describe_all(catalog: Catalog, conditions: [Condition]) -> Text {
+  conditions.map(it => describe(catalog, it)).join(" and ")
+}
+
 // The table of calls, showing just those that meet all the conditions.
 pub fn calls_link(complaint_id: Int, conditions: [Condition], period: Period, include_issues: Bool) -> Href {
   var filters = conditions.map(it => "{trait_filter(it.trait_id)}:{it.value_id}")
