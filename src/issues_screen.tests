@@ -153,3 +153,30 @@ test "a blank name, a taken one and advice of 1,001 characters are refused, and 
     expect issue_named(lead, "Mesh").description.advice.char_count() == 1000
   })
 }
+
+fn manage(tab: BrowserTab, name: Str, choice: Str) {
+  tab.click("Manage {name}")
+  tab.click(choice)
+}
+
+test "a lead edits an issue, marks it fixed, reopens it, and deletes it after confirming" {
+  play(() => {
+    tab = record_power_dip().open_tab("/issues")
+    manage(tab, "Power dip", "Edit")
+    tab.type("Name", "Brownout")
+    tab.type("Advice for agents", "Update to 4.3.")
+    tab.click("Save")
+    expect tab.texts(css(".issue :is(h2, .advice)")) == ["Brownout", "Update to 4.3."]
+    manage(tab, "Brownout", "Mark fixed")
+    expect tab.is_visible("Marked fixed on Mar 1, 2027")
+    manage(tab, "Brownout", "Reopen")
+    expect tab.texts(css(".issue :is(.badge, .tally)")) == ["Open", "44 of 66", "76 of 572"]
+
+    manage(tab, "Brownout", "Delete")
+    tab.click("Cancel")
+    expect tab.count(css(".issue")) == 1
+    manage(tab, "Brownout", "Delete")
+    tab.click("Delete it")
+    expect tab.count(css(".issue")) == 0
+  })
+}

@@ -1,9 +1,10 @@
 // Where a lead names an issue, and writes its advice.
+import editing { Draft }
 import widgets/dialog
 import widgets/toasts
 import ../../share/catalog { Catalog }
 import ../../share/contrast { Condition }
-import ../../src/issues
+import ../../src/issues { KnownIssue }
 import ./layout { Field }
 import ./wording
 
@@ -26,6 +27,29 @@ pub view RecordDialog(catalog: Catalog, complaint_id: Int, conditions: List<Cond
       </p>
       <footer>
         <button class="primary">"Record it"</button>
+        <button type="button" on.click={on.close()}>"Cancel"</button>
+      </footer>
+    </form>
+  </dialog.Dialog>
+}
+
+pub view EditDialog(issue: KnownIssue, on.close) {
+  var draft = Draft.of(issue.description)
+
+  <dialog.Dialog aria-label="Edit {issue.description.name}" on.close={on.close()}>
+    <h2>"Edit this issue"</h2>
+    <form
+      edits={edit @draft}
+      key={issue.id}
+      on.submit={
+        await Server.issues.update(issue.id, form)
+        on.close()
+      }
+    >
+      <Field label="Name" value={edit @draft.name} required autofocus autocomplete="off"/>
+      <AdviceField value={edit @draft.advice}/>
+      <footer>
+        <button class="primary">"Save"</button>
         <button type="button" on.click={on.close()}>"Cancel"</button>
       </footer>
     </form>

@@ -1,13 +1,20 @@
 // The known issues, each with the figures that show whether it's still happening.
+import calls
+import icons { Icon }
 import locale
+import widgets/dialog
+import widgets/menus
 import ../../share/catalog { Catalog }
+import ../../src/account
 import ../../src/issues { KnownIssue }
 import ../../src/lists
 import ../../src/tracking { Figures, Tracked }
 import ./bars { Conditions, PairedBars }
+import ./issue_dialogs { EditDialog }
 import ./layout { Shell }
 
 view IssuesScreen() at "/issues" in Shell {
+  live me = await Server.account.me()
   live catalog = await Server.lists.all()
   live overview = await Server.tracking.overview()
 
@@ -24,11 +31,11 @@ view IssuesScreen() at "/issues" in Shell {
     if @overview.is_empty() {
       <p class="empty">"There are no known issues. A lead can record one from a finding's card."</p>
     }
-    for tracked in @overview key tracked.issue.id { <IssueCard catalog={@catalog} tracked={tracked}/> }
+    for tracked in @overview key tracked.issue.id { <IssueCard catalog={@catalog} tracked={tracked} may_change={@me.is_lead}/> }
   </main>
 }
 
-view IssueCard(catalog: Catalog, tracked: Tracked) {
+view IssueCard(catalog: Catalog, tracked: Tracked, may_change: Bool) {
   (issue, figures) = (tracked.issue, tracked.figures)
 
   <article class="card stack issue">
@@ -39,6 +46,7 @@ view IssueCard(catalog: Catalog, tracked: Tracked) {
       } else {
         <span class="badge primary">"Open"</span>
       }
+      if may_change { <IssueMenu issue={issue}/> }
     </div>
     if tracked.is_paused {
       <p class="alert warning">
@@ -58,6 +66,32 @@ view IssueCard(catalog: Catalog, tracked: Tracked) {
       <WeekChart weeks={figures.weeks}/>
     </div>
   </article>
+}
+
+view IssueMenu(issue: KnownIssue) {
+  live decision = calls.deciding_on(issue)
+  var is_editing = false
+
+  action delete() {
+    skip if running
+
+    detail = "It will no longer set calls aside, and its advice will be lost. No call is changed."
+    if await dialog.confirm("Delete “{issue.description.name}”?", detail: detail, accept: "Delete it", is_destructive: true) {
+      await Server.issues.delete(@decision.seen)
+    }
+  }
+
+  <menus.Menu aria-label="Manage {issue.description.name}" class="ghost icon end">
+    view label() { <Icon name={icons.ellipsis}/> }
+    <menus.MenuItem on.click={@is_editing = true}>"Edit"</menus.MenuItem>
+    if issue.fixed_at is none {
+      <menus.MenuItem on.click={Server.issues.set_fixed(@decision.seen, true)}>"Mark fixed"</menus.MenuItem>
+    } else {
+      <menus.MenuItem on.click={Server.issues.set_fixed(@decision.seen, false)}>"Reopen"</menus.MenuItem>
+    }
+    <menus.MenuItem on.click={delete()}>"Delete"</menus.MenuItem>
+  </menus.Menu>
+  if @is_editing { <EditDialog issue={issue} on.close={@is_editing = false}/> }
 }
 
 view IssueBars(issue: KnownIssue, figures: Figures) {
