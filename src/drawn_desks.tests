@@ -12,6 +12,7 @@ import ./call_search
 import ./crossing { Cell }
 import ./evidence { Evidence, most_modeled_calls, slow_rating }
 import ./findings { ComplaintCount, Finding, Pattern, Report, SetAside }
+import ./issues
 import ./lists
 import ./state { Call, Conditions, Fix, Issue, ListId, Setup, State }
 import ./tracking { Figures }
@@ -447,6 +448,18 @@ test "the issues' order and figures are the model's" (seed: u32) {
   expect tracking.overview(fake_user("agent 0"), db, now)
       .map(it => (it.issue.description.name, it.is_paused, it.figures))
     == listed.map(it => (it.name, desk.is_paused(it), desk.figures(it)))
+}
+
+test "a call is given the advice that the model finds for it" (seed: u32) {
+  var db = state.empty()
+  var desk = draw_desk(seed, edit db)
+  desk.draw_issues(seed, edit db)
+  open = desk.issues.filter(it => it.fix is none and not desk.is_paused(it))
+  for at, call in desk.calls {
+    fitted = open.filter(it => it.complaint_id == call.complaint_id and meets(call, it.conditions))
+    expect issues.advising(fake_user("agent 0"), db, at + 1).map(it => it.description.name)
+      == fitted.map(it => it.name)
+  }
 }
 
 // The tests above would show little if the desks had nothing to find.

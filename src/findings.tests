@@ -103,7 +103,7 @@ test "a period counts only its own calls, and so does its link" {
   })
 }
 
-fn log_by_form(tab: BrowserTab, choices: [Str]) {
+pub fn log_by_form(tab: BrowserTab, choices: [Str]) {
   for choice in choices { tab.click(role(:radio, choice)) }
   tab.click("Log this call")
 }

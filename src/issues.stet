@@ -6,7 +6,8 @@ import ../share/contrast { Condition }
 import ./access
 import ./lists
 import ./naming
-import ./state { Conditions, Fix, Issue, State }
+import ./setting_aside
+import ./state { Call, Conditions, Fix, Issue, State }
 
 pub type Advice = state.Advice
 
@@ -24,6 +25,34 @@ pub data KnownIssue {
 // The oldest comes first.
 export query all(user: User, db: State) -> List<KnownIssue> {
   access.issues(db, user).map(((id, issue)) => shown(id, issue))
+}
+
+// Returns the issues whose advice is due on a call, oldest first.
+export query advising(user: User, db: State, number: Int) -> List<KnownIssue> {
+  claim succeeds == (db.calls.row(number) is not none)
+  claim if succeeds and db.calls.row(number) is some(saved) {
+    identical(
+      result,
+      db.issues.entries().filter(((_, issue)) => advises(db, issue, saved)).map(((id, issue)) => shown(id, issue)),
+    )
+  }
+
+  call = access.call(db, user, number)
+  access.issues(db, user)
+    .filter(((_, issue)) => issue.fix is none and not setting_aside.is_paused(db, issue) and fits(call, issue))
+    .map(((id, issue)) => shown(id, issue))
+}
+
+fn fits(call: Call, issue: Issue) -> Bool {
+  call.complaint_id == issue.complaint_id
+    and issue.conditions.all(it => call.setup.get(it.trait_id) == it.value_id)
+}
+
+spec fn advises(db: State, issue: Issue, call: Call) -> Bool {
+  issue.fix is none
+    and not setting_aside.has_retired_trait(db, issue)
+    and call.complaint_id == issue.complaint_id
+    and every condition in issue.conditions { call.setup.get(condition.trait_id) == condition.value_id }
 }
 
 pub fn shown(id: Text, issue: Issue) -> KnownIssue {

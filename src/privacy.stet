@@ -125,6 +125,12 @@ pub fn hidden_in_the_issues(edit db: State, user: User, change: NoteChange, now:
   hides(edit db, user, change, it => tracking.overview(user, it, now))
 }
 
+pub fn hidden_in_advice(edit db: State, user: User, change: NoteChange, number: Int) -> Proved fails nothing {
+  claim result
+
+  hides(edit db, user, change, it => issues.advising(user, it, number))
+}
+
 // These take no arguments, and never refuse.
 pub fn hidden_in_the_other_queries(edit db: State, user: User, change: NoteChange) -> Proved
     fails nothing {

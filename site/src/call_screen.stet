@@ -31,7 +31,7 @@ view CallScreen(number: Int) at "/calls/{number}" in Shell {
       } else {
         <CallFacts catalog={@catalog} details={@call.details}/>
       }
-      <PatternNote key={@call.details} catalog={@catalog} number={number}/>
+      <div class="stack"><PatternNote key={@call.details} catalog={@catalog} number={number}/></div>
     </div>
   </main>
 }

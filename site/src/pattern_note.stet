@@ -1,22 +1,36 @@
 // Tells an agent when a call fits something that the team has already found.
 import ../../share/catalog { Catalog }
 import ../../src/findings { Pattern }
+import ../../src/issues { KnownIssue }
 import ../../src/samples
 import ./getting_started { SampleNotice }
 import ./wording
 
 pub view PatternNote(catalog: Catalog, number: Int) {
+  var advising = List<KnownIssue>()
   var found: Pattern? = none
   live sample_count = Server.samples.count()
+  live known_issues = Server.issues.all()
+  live active_trait_ids = catalog.active_traits().map(it => it.id)
 
-  // This asks once, and again if the sample is removed. A live value would have the server compare
-  // every call again, for every agent, whenever anyone saved. The note is only a hint, so a failure
-  // shouldn't alarm anyone.
+  // This asks once, and again if the sample is removed, or an issue is changed or may have been
+  // paused. A live value would have the server compare every call again, for every agent, whenever
+  // anyone saved. The note is only a hint, so a failure shouldn't alarm anyone.
   task look {
-    run while @sample_count is not none
-    restart on @sample_count
+    run while @sample_count is not none and @known_issues is not none
+    restart on @sample_count, @known_issues, @active_trait_ids
 
-    @found = await Server.findings.pattern_of(number) catch _ { none }
+    @advising = await Server.issues.advising(number) catch _ { [] }
+    @found = none
+    if @advising.is_empty() { @found = await Server.findings.pattern_of(number) catch _ { none } }
+  }
+
+  for issue in @advising {
+    <div class="card stack fitted-issue">
+      <small class="muted">"It fits a known issue"</small>
+      <h2>{issue.description.name}</h2>
+      if not issue.description.advice.is_blank() { <p class="advice">{issue.description.advice}</p> }
+    </div>
   }
 
   if @found is some(pattern) {

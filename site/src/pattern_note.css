@@ -1,0 +1,1 @@
+.fitted-issue { --gap: 0.4rem; overflow-wrap: anywhere }
