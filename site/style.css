@@ -22,8 +22,11 @@ aside > [role=status]:empty { position: absolute }
 .my-name { max-width: 9rem; overflow: hidden; text-overflow: ellipsis; white-space: nowrap }
 
 /* Between a phone and a full window, the bar only has room for its links. */
-@media (45rem <= width < 66rem) {
+@media (45rem <= width < 76rem) {
   .app-name, .my-name { position: absolute; width: 1px; overflow: hidden; clip-path: inset(50%); white-space: nowrap }
+}
+@media (48rem <= width < 56rem) {
+  .shell > header nav svg { display: none }
 }
 
 .sign-in { width: 100%; max-width: 26rem; margin: 6vh auto 0 }

@@ -33,13 +33,19 @@ export query advising(user: User, db: State, number: Int) -> List<KnownIssue> {
   claim if succeeds and db.calls.row(number) is some(saved) {
     identical(
       result,
-      db.issues.entries().filter(((_, issue)) => advises(db, issue, saved)).map(((id, issue)) => shown(id, issue)),
+      db.issues.entries()
+        .filter(((_, issue)) => advises(db, issue, saved))
+        .map(((id, issue)) => shown(id, issue)),
     )
   }
 
   call = access.call(db, user, number)
   access.issues(db, user)
-    .filter(((_, issue)) => issue.fix is none and not setting_aside.is_paused(db, issue) and fits(call, issue))
+    .filter(
+      ((_, issue)) => issue.fix is none
+        and not setting_aside.is_paused(db, issue)
+        and fits(call, issue)
+    )
     .map(((id, issue)) => shown(id, issue))
 }
 
@@ -52,7 +58,9 @@ spec fn advises(db: State, issue: Issue, call: Call) -> Bool {
   issue.fix is none
     and not setting_aside.has_retired_trait(db, issue)
     and call.complaint_id == issue.complaint_id
-    and every condition in issue.conditions { call.setup.get(condition.trait_id) == condition.value_id }
+    and every condition in issue.conditions {
+      call.setup.get(condition.trait_id) == condition.value_id
+    }
 }
 
 pub fn shown(id: Text, issue: Issue) -> KnownIssue {

@@ -83,7 +83,12 @@ pub fn hidden_in_a_report(
 ) -> Proved fails nothing {
   claim result
 
-  hides(edit db, user, change, it => findings.report(user, it, now, complaint_id, period, include_issues))
+  hides(
+    edit db,
+    user,
+    change,
+    it => findings.report(user, it, now, complaint_id, period, include_issues),
+  )
 }
 
 pub fn hidden_in_a_pattern(
@@ -119,13 +124,15 @@ pub fn hidden_in_a_grid(
   )
 }
 
-pub fn hidden_in_the_issues(edit db: State, user: User, change: NoteChange, now: Now) -> Proved fails nothing {
+pub fn hidden_in_the_issues(edit db: State, user: User, change: NoteChange, now: Now) -> Proved
+    fails nothing {
   claim result
 
   hides(edit db, user, change, it => tracking.overview(user, it, now))
 }
 
-pub fn hidden_in_advice(edit db: State, user: User, change: NoteChange, number: Int) -> Proved fails nothing {
+pub fn hidden_in_advice(edit db: State, user: User, change: NoteChange, number: Int) -> Proved
+    fails nothing {
   claim result
 
   hides(edit db, user, change, it => issues.advising(user, it, number))

@@ -143,7 +143,9 @@ pub fn records_only_new_findings(before: State, after: State) -> Bool {
     if old_issue is not none { return true }
     issue = new_issue else return true
     after.issues.all().to_list().all(((other_id, other)) => {
-      other_id == id or other.complaint_id != issue.complaint_id or other.conditions != issue.conditions
+      other_id == id
+        or other.complaint_id != issue.complaint_id
+        or other.conditions != issue.conditions
     })
   })
 }

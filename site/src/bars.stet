@@ -5,7 +5,12 @@ import ./wording
 
 pub view PairedBars(contrast: Contrast, inside_label: Str, says_if_empty: Bool = false) {
   <div class="bars">
-    <Bar label={inside_label} tally={contrast.inside} is_inside={true} says_if_empty={says_if_empty}/>
+    <Bar
+      label={inside_label}
+      tally={contrast.inside}
+      is_inside={true}
+      says_if_empty={says_if_empty}
+    />
     <Bar label="The rest" tally={contrast.outside} is_inside={false} says_if_empty={says_if_empty}/>
   </div>
 }

@@ -78,7 +78,9 @@ view CompareScreen(
             include_issues={grid.set_aside.is_included}
           />
         } else if grid.set_aside.calls > 0 and not grid.set_aside.is_included {
-          <p class="empty">"Apart from those set aside, no call in this period has both of these traits."</p>
+          <p class="empty">
+            "Apart from those set aside, no call in this period has both of these traits."
+          </p>
         } else {
           <p class="empty">"No call in this period has both of these traits."</p>
         }

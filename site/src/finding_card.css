@@ -6,4 +6,4 @@
 .links { --gap: 0.25rem 1.25rem }
 .halves, .links { font-size: 0.8rem }
 .links button { font-size: inherit }
-.recorded { font-weight: 500; overflow-wrap: anywhere }
+.recorded { margin: 0; font-weight: 500; overflow-wrap: anywhere }

@@ -6,8 +6,18 @@ import ../../src/issues { KnownIssue }
 import ./bars { Conditions, PairedBars }
 import ./wording
 
-pub view FindingCard(catalog: Catalog, report: Report, finding: Finding, period: Period, issues: [KnownIssue], may_record: Bool, on.record) {
-  live recorded = issues.first_where(it => it.complaint_id == report.chosen.id and it.conditions == finding.conditions)
+pub view FindingCard(
+  catalog: Catalog,
+  report: Report,
+  finding: Finding,
+  period: Period,
+  issues: [KnownIssue],
+  may_record: Bool,
+  on.record,
+) {
+  live recorded = issues.first_where(
+    it => it.complaint_id == report.chosen.id and it.conditions == finding.conditions
+  )
   live contrast = finding.contrast
   live include_issues = report.set_aside.is_included
   live left_out = report.overall.calls - @contrast.inside.calls - @contrast.outside.calls

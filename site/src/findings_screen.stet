@@ -13,7 +13,11 @@ import ./layout { PeriodSelect, Shell }
 import ./set_aside_bar { AllSetAside, SetAsideBar, hides_complaint }
 import ./wording
 
-view FindingsScreen(complaint: Int? = none, edit period: Period = :ever, edit include_issues: Bool = false) at "/" in Shell {
+view FindingsScreen(
+  complaint: Int? = none,
+  edit period: Period = :ever,
+  edit include_issues: Bool = false,
+) at "/" in Shell {
   live me = await Server.account.me()
   live catalog = await Server.lists.all()
   live found = await Server.findings.report(complaint, @period, @include_issues)
@@ -80,7 +84,12 @@ view FindingsScreen(complaint: Int? = none, edit period: Period = :ever, edit in
     }
   </main>
   if @recording is some((complaint_id, conditions)) {
-    <RecordDialog catalog={@catalog} complaint_id={complaint_id} conditions={conditions} on.close={@recording = none}/>
+    <RecordDialog
+      catalog={@catalog}
+      complaint_id={complaint_id}
+      conditions={conditions}
+      on.close={@recording = none}
+    />
   }
 }
 
@@ -149,7 +158,15 @@ view FindingList(
     <hgroup>children()</hgroup>
     if findings.is_empty() { <p class="empty">{empty}</p> }
     for finding in findings[..min(@limit, findings.size)] key finding.conditions {
-      <FindingCard catalog={catalog} report={report} finding={finding} period={period} issues={issues} may_record={may_record} on.record={on.record(finding)}/>
+      <FindingCard
+        catalog={catalog}
+        report={report}
+        finding={finding}
+        period={period}
+        issues={issues}
+        may_record={may_record}
+        on.record={on.record(finding)}
+      />
     }
     if findings.size > @limit {
       <button class="ghost" on.click={@limit += 10}>

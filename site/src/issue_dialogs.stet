@@ -12,9 +12,9 @@ pub view RecordDialog(catalog: Catalog, complaint_id: Int, conditions: List<Cond
   <dialog.Dialog aria-label="Record a known issue" on.close={on.close()}>
     <h2>"Record a known issue"</h2>
     <form
-      key={(complaint_id, conditions)}
+      key={(complaint_id, copy conditions)}
       on.submit={
-        _ = await Server.issues.record(complaint_id, conditions, form)
+        _ = await Server.issues.record(complaint_id, copy conditions, form)
         toasts.show("It's recorded under Known issues.", kind: :success)
         on.close()
       }
@@ -60,7 +60,11 @@ view AdviceField(...textarea) {
   <div>
     <label>
       "Advice for agents"
-      <textarea rows="3" placeholder="Optional. They see it when they log a call that fits." ...></textarea>
+      <textarea
+        rows="3"
+        placeholder="Optional. They see it when they log a call that fits."
+        ...
+      ></textarea>
     </label>
   </div>
 }

@@ -6,7 +6,7 @@
 }
 .issue-body > .stack { --gap: 0.75rem }
 
-.subject { display: flex; flex-wrap: wrap; gap: 0.5rem 2.5rem }
+.subject { --gap: 0.5rem 2.5rem }
 .subject > h3 { font-size: 1.05rem }
 .subject small { display: block; font-size: 0.75rem; font-weight: 400; color: var(--muted-foreground) }
 

@@ -31,7 +31,9 @@ view IssuesScreen() at "/issues" in Shell {
     if @overview.is_empty() {
       <p class="empty">"There are no known issues. A lead can record one from a finding's card."</p>
     }
-    for tracked in @overview key tracked.issue.id { <IssueCard catalog={@catalog} tracked={tracked} may_change={@me.is_lead}/> }
+    for tracked in @overview key tracked.issue.id {
+      <IssueCard catalog={@catalog} tracked={tracked} may_change={@me.is_lead}/>
+    }
   </main>
 }
 
@@ -55,11 +57,13 @@ view IssueCard(catalog: Catalog, tracked: Tracked, may_change: Bool) {
     }
     <div class="issue-body">
       <div class="stack">
-        <div class="subject">
+        <div class="row subject">
           <h3><small>"Complaint "</small>{catalog.name_of(issue.complaint_id)}</h3>
           <Conditions catalog={catalog} conditions={issue.conditions}/>
         </div>
-        if not issue.description.advice.is_blank() { <p class="advice">{issue.description.advice}</p> }
+        if not issue.description.advice.is_blank() {
+          <p class="advice">{issue.description.advice}</p>
+        }
         <IssueBars issue={issue} figures={figures}/>
         <p class="muted set-aside">"Sets aside {figures.set_aside.with_noun("call", "calls")}."</p>
       </div>
@@ -76,7 +80,12 @@ view IssueMenu(issue: KnownIssue) {
     skip if running
 
     detail = "It will no longer set calls aside, and its advice will be lost. No call is changed."
-    if await dialog.confirm("Delete “{issue.description.name}”?", detail: detail, accept: "Delete it", is_destructive: true) {
+    if await dialog.confirm(
+      "Delete “{issue.description.name}”?",
+      detail: detail,
+      accept: "Delete it",
+      is_destructive: true,
+    ) {
       await Server.issues.delete(@decision.seen)
     }
   }
@@ -85,13 +94,19 @@ view IssueMenu(issue: KnownIssue) {
     view label() { <Icon name={icons.ellipsis}/> }
     <menus.MenuItem on.click={@is_editing = true}>"Edit"</menus.MenuItem>
     if issue.fixed_at is none {
-      <menus.MenuItem on.click={Server.issues.set_fixed(@decision.seen, true)}>"Mark fixed"</menus.MenuItem>
+      <menus.MenuItem on.click={Server.issues.set_fixed(@decision.seen, true)}>
+        "Mark fixed"
+      </menus.MenuItem>
     } else {
-      <menus.MenuItem on.click={Server.issues.set_fixed(@decision.seen, false)}>"Reopen"</menus.MenuItem>
+      <menus.MenuItem on.click={Server.issues.set_fixed(@decision.seen, false)}>
+        "Reopen"
+      </menus.MenuItem>
     }
     <menus.MenuItem on.click={delete()}>"Delete"</menus.MenuItem>
   </menus.Menu>
-  if @is_editing { <EditDialog issue={issue} on.close={@is_editing = false}/> }
+  if @is_editing {
+    <EditDialog issue={issue} on.close={@is_editing = false}/>
+  }
 }
 
 view IssueBars(issue: KnownIssue, figures: Figures) {
@@ -120,6 +135,8 @@ view WeekChart(weeks: [Int]) {
         </li>
       }
     </ol>
-    <div class="row muted"><small>"{weeks.size} weeks ago"</small><small class="end">"Now"</small></div>
+    <div class="row muted">
+      <small>"{weeks.size} weeks ago"</small><small class="end">"Now"</small>
+    </div>
   </div>
 }

@@ -41,11 +41,20 @@ pub view Shell(children: view()) in Layout {
         <Icon name={icons.blend}/><span class="app-name">"What the Failures Share"</span>
       </a>
       <nav>
-        <NavLink section="" href={if @includes_issues { "/?include_issues=true" } else { "/" }}><Icon name={icons.chart_bar}/>"Findings"</NavLink>
-        <NavLink section="compare" href={if @includes_issues { "/compare?include_issues=true" } else { "/compare" }}>
+        <NavLink section="" href={if @includes_issues { "/?include_issues=true" } else { "/" }}>
+          <Icon name={icons.chart_bar}/>"Findings"
+        </NavLink>
+        <NavLink
+          section="compare"
+          href={if @includes_issues { "/compare?include_issues=true" } else { "/compare" }}
+        >
           <Icon name={icons.layout_grid}/>"Compare"
         </NavLink>
-        <NavLink section="issues" href="/issues"><Icon name={icons.bookmark}/>"Known issues"</NavLink>
+        <NavLink section="issues" href="/issues">
+          <Icon name={icons.bookmark}/>
+          <span class="wide-only">"Known issues"</span>
+          <span class="narrow-only">"Issues"</span>
+        </NavLink>
         <NavLink section="log" href="/log"><Icon name={icons.phone_incoming}/>"Log a call"</NavLink>
         <NavLink section="calls" href="/calls"><Icon name={icons.list}/>"Calls"</NavLink>
         if @me.is_lead {

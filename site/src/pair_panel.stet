@@ -7,7 +7,13 @@ import ./bars { Conditions, PairedBars }
 import ./finding_card { EvidenceBadge }
 import ./wording
 
-pub view PairPanel(catalog: Catalog, complaint_id: Int, cell: Cell, period: Period, include_issues: Bool) {
+pub view PairPanel(
+  catalog: Catalog,
+  complaint_id: Int,
+  cell: Cell,
+  period: Period,
+  include_issues: Bool,
+) {
   pair = cell.pair
   both = [pair.first.condition, pair.second.condition]
   hits = pair.together.inside.hits

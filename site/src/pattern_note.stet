@@ -22,14 +22,18 @@ pub view PatternNote(catalog: Catalog, number: Int) {
 
     @advising = await Server.issues.advising(number) catch _ { [] }
     @found = none
-    if @advising.is_empty() { @found = await Server.findings.pattern_of(number) catch _ { none } }
+    if @advising.is_empty() {
+      @found = await Server.findings.pattern_of(number) catch _ { none }
+    }
   }
 
   for issue in @advising {
     <div class="card stack fitted-issue">
       <small class="muted">"It fits a known issue"</small>
       <h2>{issue.description.name}</h2>
-      if not issue.description.advice.is_blank() { <p class="advice">{issue.description.advice}</p> }
+      if not issue.description.advice.is_blank() {
+        <p class="advice">{issue.description.advice}</p>
+      }
     </div>
   }
 

@@ -40,7 +40,12 @@ pub fn describe_all(catalog: Catalog, conditions: [Condition]) -> Text {
 }
 
 // The table of calls, showing just those that meet all the conditions.
-pub fn calls_link(complaint_id: Int, conditions: [Condition], period: Period, include_issues: Bool) -> Href {
+pub fn calls_link(
+  complaint_id: Int,
+  conditions: [Condition],
+  period: Period,
+  include_issues: Bool,
+) -> Href {
   var filters = conditions.map(it => "{trait_filter(it.trait_id)}:{it.value_id}")
   filters.push("complaint:{complaint_id}")
   if period is not :ever { filters.push("period:{period.name}") }
@@ -48,6 +53,12 @@ pub fn calls_link(complaint_id: Int, conditions: [Condition], period: Period, in
   "/calls?filter={filters.join(",")}"
 }
 
-pub fn grid_link(complaint_id: Int, row: Condition, column: Condition, period: Period, include_issues: Bool) -> Href {
+pub fn grid_link(
+  complaint_id: Int,
+  row: Condition,
+  column: Condition,
+  period: Period,
+  include_issues: Bool,
+) -> Href {
   "/compare?complaint={complaint_id}&rows={row.trait_id}&columns={column.trait_id}&row={row.value_id}&column={column.value_id}&period={period.name}&include_issues={include_issues}"
 }
