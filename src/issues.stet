@@ -41,16 +41,16 @@ export query advising(user: User, db: State, number: Int) -> List<KnownIssue> {
 
   call = access.call(db, user, number)
   access.issues(db, user)
-    .filter(
-      ((_, issue)) => issue.fix is none
-        and not setting_aside.is_paused(db, issue)
-        and fits(call, issue)
-    )
+    .filter(((_, issue)) => is_due(db, issue, call))
     .map(((id, issue)) => shown(id, issue))
 }
 
-fn fits(call: Call, issue: Issue) -> Bool {
-  call.complaint_id == issue.complaint_id
+fn is_due(db: State, issue: Issue, call: Call) -> Bool {
+  claim result == advises(db, issue, call)
+
+  issue.fix is none
+    and not setting_aside.is_paused(db, issue)
+    and call.complaint_id == issue.complaint_id
     and issue.conditions.all(it => call.setup.get(it.trait_id) == it.value_id)
 }
 
@@ -92,8 +92,17 @@ export mutation record(
       and db.issues.row(result) is some(saved)
       and saved.complaint_id == complaint_id
       and saved.conditions == conditions
+      and saved.name == lists.trimmed_name(description.name)
       and saved.advice == description.advice
       and saved.fix is none
+  }
+
+  claim if succeeds and db.issues.row(result) is some(saved) {
+    every (id, other) in db.issues.entries() {
+      id == result
+        or (naming.key(other.name) != naming.key(saved.name)
+          and (other.complaint_id != complaint_id or other.conditions != conditions))
+    }
   }
 
   if not db.lists_all(complaint_id, conditions) { fail calls.invalid("That isn't a finding.") }
@@ -120,6 +129,7 @@ export mutation update(
   claim if succeeds {
     old db.issues.row(id) is some(earlier)
       and db.issues.row(id) == Issue { ..earlier, name: result.name, advice: result.advice }
+      and result.name == lists.trimmed_name(change.over(description_of(earlier)).name)
       and result.advice == change.over(description_of(earlier)).advice
   }
 

@@ -2,7 +2,7 @@
 import server/backend { User }
 import ../share/period { Period }
 import ./access
-import ./state { Call, Issue, State }
+import ./state { Call, Issue, Setup, State }
 
 // How many of a period's calls are set aside. `hits` of them are about the chosen complaint, and
 // `hits_left` of its calls aren't set aside. With `is_included`, the figures count them anyway.
@@ -22,6 +22,10 @@ pub fn counted_calls(
 
   issues = in_force(db, user)
   logged = access.calls_in(db, user, period, now)
+  prove every (number, call) in logged {
+    any_sets_aside(issues, number, call) == is_set_aside(db, number, call)
+  }
+
   calls = logged.count(((number, call)) => any_sets_aside(issues, number, call))
   hits = logged.count(
     ((number, call)) => call.complaint_id == complaint_id and any_sets_aside(issues, number, call)
@@ -39,10 +43,18 @@ pub fn without_set_aside(take logged: List<(Int, Call)>, issues: [Issue]) -> Lis
 
 // The issues that aren't paused, whether they're open or fixed.
 pub fn in_force(db: State, user: User) -> List<Issue> {
+  claim every number: Int {
+    every call: Call {
+      any_sets_aside(result, number, call) == is_set_aside(db, number, call)
+    }
+  }
+
   access.issues(db, user).map(((_, issue)) => copy issue).filter(it => not is_paused(db, it))
 }
 
 pub fn is_paused(db: State, issue: Issue) -> Bool {
+  claim result == has_retired_trait(db, issue)
+
   issue.conditions.any(it => db.entries.get(it.trait_id)?.is_retired == true)
 }
 
@@ -52,6 +64,8 @@ fn any_sets_aside(issues: [Issue], number: Int, call: Call) -> Bool {
 
 // An unknown trait leaves a call in doubt, and the fault would leak back through such calls.
 pub fn sets_aside(issue: Issue, number: Int, call: Call) -> Bool {
+  claim result == covers(issue, number, call)
+
   not is_since_fix(issue, number)
     and issue.conditions.all(it => (call.setup.get(it.trait_id) else it.value_id) == it.value_id)
 }
@@ -74,10 +88,13 @@ pub spec fn has_retired_trait(db: State, issue: Issue) -> Bool {
   }
 }
 
+// Whether the issue sets the call aside while it isn't paused.
+pub spec fn covers(issue: Issue, number: Int, call: Call) -> Bool {
+  not is_clear_of(call, issue) and if issue.fix is some(fix) { number <= fix.last_call }
+}
+
 pub spec fn is_set_aside_by(db: State, issue: Issue, number: Int, call: Call) -> Bool {
-  not has_retired_trait(db, issue)
-    and not is_clear_of(call, issue)
-    and if issue.fix is some(fix) { number <= fix.last_call }
+  not has_retired_trait(db, issue) and covers(issue, number, call)
 }
 
 pub spec fn is_set_aside(db: State, number: Int, call: Call) -> Bool {
@@ -109,4 +126,66 @@ pub spec fn tells_of(
     )
     and found.hits + found.hits_left
       == logged.count(((_, call)) => call.complaint_id == complaint_id)
+}
+
+// ## What must never happen
+
+// A known fault never leaks back. However little the agent learned about a home that has an open
+// issue's values, and whatever it called about, its call doesn't count.
+pub proof fn a_faulty_home_never_counts(
+  db: State,
+  user: User,
+  id: Text,
+  issue: Issue,
+  home: Setup,
+  period: Period,
+  now: Moment,
+  complaint_id: Int,
+) {
+  require db.issues.entries().has((id, issue))
+    and issue.fix is none
+    and not has_retired_trait(db, issue)
+    and every condition in issue.conditions { home.get(condition.trait_id) == condition.value_id }
+  claim every (_, call) in counted_calls(db, user, period, now, complaint_id, false).0 {
+    any trait_id, value_id in call.setup { home.get(trait_id) != value_id }
+  }
+
+  prove every (number, call) in counted_in(db, period, now, false) {
+    not is_set_aside_by(db, issue, number, call)
+  }
+
+  prove every (_, call) in counted_in(db, period, now, false) { is_clear_of(call, issue) }
+}
+
+// A fix that didn't work is never hidden. Once every issue is marked fixed, each later call counts.
+pub proof fn a_call_since_the_fixes_counts(
+  db: State,
+  user: User,
+  number: Int,
+  now: Moment,
+  complaint_id: Int,
+) {
+  require db.calls.row(number) is not none
+  require every (_, issue) in db.issues.entries() {
+    issue.fix is some(fix) and fix.last_call < number
+  }
+
+  claim any (counted, _) in counted_calls(db, user, :ever, now, complaint_id, false).0 {
+    counted == number
+  }
+}
+
+// A desk that has no issues loses no call.
+pub proof fn no_issues_change_nothing(
+  db: State,
+  user: User,
+  period: Period,
+  now: Moment,
+  complaint_id: Int,
+) {
+  require db.issues.entries().is_empty()
+  claim identical(
+    counted_calls(db, user, period, now, complaint_id, false).0,
+    access.logged_in(db, period, now),
+  )
 }
