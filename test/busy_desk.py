@@ -1,6 +1,7 @@
 #!/usr/bin/env python3
 """Logs a busy desk's calls through the built server, from many connections at once, and checks
-the findings against its own count, and that no large request holds the server up. To try another size, set CALLS."""
+the findings and a known issue against its own count, and that no large request holds the server
+up. To try another size, set CALLS."""
 import http.client
 import json
 import os
@@ -124,6 +125,26 @@ def check(lead):
     assert {it["trait_id"]: it["value_id"] for it in report["headline"]["conditions"]} == planted
     assert report["headline"]["contrast"] == expected
     check_ratings(report)
+    check_issue(Client(lead.cookie), report, calls, planted)
+
+
+def check_issue(lead, before, calls, planted):
+    """Records the headline, and looks past it."""
+    complaint, headline = before["chosen"]["id"], before["headline"]
+    description = {"name": "n" * 60, "advice": "a" * 1000}
+    lead.call("issues/record", complaint_id=complaint, conditions=headline["conditions"], description=description)
+    clear = [about for about, setup in calls if any(trait in setup and setup[trait] != planted[trait] for trait in planted)]
+
+    report = lead.call("findings/report", complaint_id=complaint, period="ever")
+    assert report["overall"] == {"calls": len(clear), "hits": clear.count(complaint)}
+    assert all(it["conditions"] != headline["conditions"] for it in report["pairs"])
+    included = lead.call("findings/report", complaint_id=complaint, period="ever", include_issues=True)
+    assert included | {"set_aside": None} == before | {"set_aside": None}
+
+    [tracked] = lead.call("tracking/overview")
+    assert tracked["figures"]["set_aside"] == report["set_aside"]["calls"] == CALLS - len(clear)
+    assert tracked["figures"]["before"] == headline["contrast"]
+    assert tracked["figures"]["weeks"] == [0] * 7 + [headline["contrast"]["inside"]["hits"]]
 
 
 def swollen(value):
