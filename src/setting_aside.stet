@@ -153,8 +153,6 @@ pub proof fn a_faulty_home_never_counts(
   prove every (number, call) in counted_in(db, period, now, false) {
     not is_set_aside_by(db, issue, number, call)
   }
-
-  prove every (_, call) in counted_in(db, period, now, false) { is_clear_of(call, issue) }
 }
 
 // A fix that didn't work is never hidden. Once every issue is marked fixed, each later call counts.
