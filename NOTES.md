@@ -54,6 +54,7 @@ What's shown:
 - A warning about made-up calls counts just those in the figures beside it. A period that has none has no warning, and no button to remove them.
 - The usual lists and the sample can only be loaded while the lists are empty. Removing the sample leaves the lists, the issues and the team's own calls.
 - Findings and Compare say how many of the period's calls are set aside, counting each once, and say so if that's all of the chosen complaint's. With the switch on, they say how many such calls they include.
+- A retired complaint has no link on Findings once none of its calls in the period counts, even if they're only set aside.
 - The switch is in the address. It's kept across complaints, periods and the links between Findings and Compare, including those in the bar at the top.
 - "See the N calls" opens just those N, and that table says how many more match but are set aside. Otherwise Calls lists everything.
 - Known issues lists open issues and then fixed ones, each with the last to be recorded first. A paused issue keeps its place, its bars and its chart.
@@ -65,4 +66,4 @@ What's shown:
 - People choose their own names, so a lookalike letter can imitate a colleague's.
 - A deleted note can't be read in the app, but the server's log of changes and its backups keep it for a time.
 - With every complaint retired, the first screen shows a new desk's welcome, and the old findings are reached by their addresses.
-- With ten traits, the findings stop between 400,000 and 500,000 calls in the period, counting those that are set aside.
+- With ten traits, the findings stop between 400,000 and 500,000 calls in the period, or at about 330,000 if every trait is known on every call. Calls that are set aside count toward that. Known issues still opens on a larger desk.
