@@ -5,14 +5,15 @@ A *trait* is something to ask about an installation, such as its wiring. A *valu
 An *issue* is a finding that a lead has recorded. A call *fits* one if it has its complaint and all its values. It's *clear* of one if, for one of the issue's traits, it has a known value other than the issue's.
 
 ## Open questions
-- **Should a fixed issue go on setting aside calls in doubt?** It does, if they were logged before it was marked, as the ticket says. So an issue on a trait that's seldom learned hides most of the past for good, unless it's deleted. In the sample, Mesh sets aside 571 of 900 calls.
+- **Should an agent's download have other people's notes?** It doesn't. The ticket gives the button to everyone, and each call its whole note, but a note is only for its author and the leads. So an agent's file has just their own notes, and a lead has to download the one that has them all.
+- **Should a formula be marked in the middle of a cell too?** It isn't, since the ticket says that nothing else is altered, and the marks would land in a note's list of "- " points. But a spreadsheet that's set to split at semicolons, as in much of Europe, may start a cell after a note's semicolon or line break, and run what follows.
 
 ## Rules that always hold
 Who may see and do what:
 - A visitor sees nothing but the way to sign in. People join only when a lead invites them.
-- Everyone on the team can log calls, and can see every call's complaint and setup, the findings and the issues.
+- Everyone on the team can log calls and download them, and can see every call's complaint and setup, the findings and the issues.
 - Only the person who logged a call can edit or delete it, even after they've left. Nobody can put a call in another's name, or change when it was logged.
-- A call's note may name a customer, so only its author and the leads can read it or search it. Nobody else can tell whether there is one.
+- A call's note may name a customer, so only its author and the leads can read it, search it or download it. Nobody else can tell whether there is one.
 - Only a lead can add, rename, retire or restore a complaint, a trait or a value.
 - Only a lead can record, change or delete an issue, and doing so changes no call.
 - Only a lead can invite people, see their email addresses, change their names or roles, or disable them.
@@ -29,14 +30,16 @@ What's saved:
 - A deleted call's number is never used again.
 - An issue keeps its complaint and its one or two values for good, and no two issues have the same ones, even if one is fixed.
 - An issue's name follows the lists' rules, and is unique among issues. Its advice is up to 1,000 characters.
+- Downloading changes nothing that's saved.
 
 What's shown:
 - A call whose trait is unknown is left out of both sides of every comparison that involves that trait.
 - A pair is listed only if it beats each of its traits alone.
-- An open issue sets aside every call that isn't clear of it, whatever the call's complaint. A fixed one sets aside only those that were already logged when it was marked. Both go by each call's present answers.
+- An open issue sets aside every call that isn't clear of it, whatever the call's complaint. A fixed one sets aside only those that were already logged when it was marked, including those in doubt. Both go by each call's present answers.
 - While one of its traits is retired, an issue is paused: it sets nothing aside, and gives no advice. A retired value or complaint doesn't affect it.
 - Unless "Include known issues" is on, no call that's set aside counts in a finding, a grid or a known pattern, and every other call counts.
 - With no issues, or with that switch on, every call counts. The switch doesn't apply to known patterns.
+- A download has exactly the calls that the table counts, each once, in the table's order. It's never cut short: with more than 10,000, nothing is saved, and the screen says to narrow the search.
 
 ## Other rules
 - To beat a trait, a pair needs a higher share and a wider gap than that value has, both over all the calls where its trait is known and over just those where both traits are. A tie doesn't count.
@@ -57,6 +60,10 @@ What's shown:
 - A retired complaint has no link on Findings once none of its calls in the period counts, even if they're only set aside.
 - The switch is in the address. It's kept across complaints, periods and the links between Findings and Compare, including those in the bar at the top.
 - "See the N calls" opens just those N, and that table says how many more match but are set aside. Otherwise Calls lists everything.
+- "Download" saves calls.csv, and is disabled if no call matches. It has the calls that match when it's pressed, from every page.
+- The file's columns are Call, Logged (UTC), Agent, Complaint, each trait that isn't retired, and Note, even if the table hides some. Names are today's, and a time drops its seconds. An unknown trait's cell is empty, and so is that of a note that the person may not read.
+- A cell or a heading gets a ' in front if it starts with =, +, - or @, in either width, or with a tab or a line break, unless it's a plain number such as -5. Nothing else is altered.
+- With the switch off, "Nothing sets these calls apart yet" also names the complaint's open issues that aren't paused, oldest first, whatever the period. Each links to Known issues. A panel that has a headline names none.
 - Known issues lists open issues and then fixed ones, each with the last to be recorded first. A paused issue keeps its place, its bars and its chart.
 - An issue's own figures are over all time, and ignore other issues, so two issues may both count a call as set aside.
 - An issue's chart has the calls that fit it in each of the last eight weeks. The latest week is the same as "Last 7 days".
