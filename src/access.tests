@@ -28,6 +28,7 @@ test "each route keeps users apart" with scenarios {
     :shared("/_calls/call_log/one"),
     :shared("/_calls/call_search/list"),
     :shared("/_calls/call_search/agents"),
+    :shared("/_calls/call_sheet/download"),
   ])
 }
 

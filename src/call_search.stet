@@ -33,6 +33,23 @@ pub data CallPage { rows: List<CallRow>, total: Int, query: Query, set_aside: In
 const most_query_bytes = 16_000
 
 export query list(user: User, db: State, now: Now, query: Query) -> CallPage {
+  (found, set_aside) = matching_calls(db, user, now, query)
+  page = query.page_of(in_order(db, found, query))
+  CallPage {
+    rows: page.rows.map(((number, call)) => row(db, number, call)),
+    total: page.total,
+    query: page.query,
+    set_aside,
+  }
+}
+
+// Returns the calls of all the table's pages, and how many more match but are set aside.
+pub fn matching_calls(
+  db: State,
+  user: User,
+  now: Moment,
+  query: Query,
+) -> (List<(Int, Call)>, Int) {
   if query.search.size + query.filter.size + query.sort.size > most_query_bytes {
     fail calls.invalid("That search is too long. Try fewer words or filters.")
   }
@@ -51,10 +68,10 @@ export query list(user: User, db: State, now: Now, query: Query) -> CallPage {
   }
 
   set_aside = matching - found.size
-  sorted_page(db, found, query, set_aside)
+  (found, set_aside)
 }
 
-fn sorted_page(db: State, take found: List<(Int, Call)>, query: Query, set_aside: Int) -> CallPage {
+pub fn in_order(db: State, take found: List<(Int, Call)>, query: Query) -> List<(Int, Call)> {
   order = query.order("-number")
   match order.field {
     "complaint" =>
@@ -65,13 +82,7 @@ fn sorted_page(db: State, take found: List<(Int, Call)>, query: Query, set_aside
   }
 
   if order.is_descending { found.reverse() }
-  page = query.page_of(found)
-  CallPage {
-    rows: page.rows.map(((number, call)) => row(db, number, call)),
-    total: page.total,
-    query: page.query,
-    set_aside,
-  }
+  found
 }
 
 export query my_latest(user: User, db: State) -> List<CallRow> {

@@ -2,6 +2,7 @@
 // model of NOTES.md. The model reads its own plain lists, and calls none of the code that it
 // checks.
 import calls { CallError }
+import csv
 import random
 import extra/data_table { Query }
 import server/backend { Now, fake_user }
@@ -9,6 +10,7 @@ import ../share/catalog { Choice, EntryName, Trait }
 import ../share/contrast { Condition, Contrast, Half, Pair, Tally }
 import ../share/period { Period }
 import ./call_search
+import ./call_sheet
 import ./crossing { Cell }
 import ./evidence { Evidence, most_modeled_calls, slow_rating }
 import ./findings { ComplaintCount, Finding, Pattern, Report, SetAside }
@@ -506,4 +508,52 @@ fn expect_tables(desk: Desk, db: State, period: Period, include_issues: Bool) {
       expect call.logged_at >= now - 24h * days_in(period)
     }
   }
+}
+
+test "a download has the model's calls, in the order of the table's pages" (
+  seed: u32,
+  period: Period,
+) {
+  var db = state.empty()
+  var desk = draw_desk(seed, edit db)
+  desk.draw_issues(seed, edit db)
+  (user, complaint) = (fake_user("agent 0"), desk.complaints[0])
+  for sort in ["", "number", "complaint", "-agent", "logged_at"] {
+    for is_narrowed in [false, true] {
+      narrowing = if is_narrowed { ",set_aside:hide,complaint:{complaint.id}" } else { "" }
+      query = Query { filter: "period:{period.name}{narrowing}", sort, page: 2 }
+      total = call_search.list(user, db, now, query).total
+      numbers = List
+        .filled_by(total.ceil_div(query.page_size), i => query.with_page(i + 1))
+        .flat_map(page => call_search.list(user, db, now, page).rows.map(it => it.number))
+
+      expect numbers.sorted() == List.filled_by(desk.calls.size, at => at + 1).filter(number => {
+        call = desk.calls[number - 1]
+        is_kept = call.complaint_id == complaint.id
+          and not desk.issues.any(it => desk.sets_aside(it, number - 1))
+        call.logged_at >= now - 24h * days_in(period) and (is_kept or not is_narrowed)
+      })
+
+      expect csv.rows(call_sheet.download(user, db, now, query), ',')[1..]
+        == numbers.map(number => desk.sheet_row(number))
+    }
+  }
+}
+
+// Nobody on a drawn desk has a name, and no call has a note.
+fn Desk.sheet_row(self, number: Int) -> List<Text> {
+  call = @calls[number - 1]
+  var row: List<Text> = ["{number}", "{call.logged_at}"[..16].replace("T", " ")]
+  row.push(if call.agent_id is none { "Sample" } else { "Someone" })
+  row.push(name_among(@complaints, call.complaint_id))
+  for listed in @traits.filter(it => not it.is_retired) {
+    row.push(name_among(listed.values, call.setup.get(listed.id)))
+  }
+
+  row.push("")
+  row
+}
+
+fn name_among(choices: [Choice], id: Int?) -> Text {
+  (choices.first_where(it => it.id == id) else return "").name
 }

@@ -1,10 +1,12 @@
 // A request may hold 256 MB, so what a query needs for each call decides how many a desk can have.
+import calls
 import tasks
 import extra/data_table { Query }
 import server/backend { Now, fake_user }
 import ../share/contrast { Condition }
 import ../share/period { Period }
 import ./call_search
+import ./call_sheet
 import ./crossing
 import ./findings
 import ./lists
@@ -80,4 +82,15 @@ test "each query holds a call of its period once, and holds no others" {
       expect tasks.isolated(limits: limits, () => ask(question, db, period)) succeeds
     }
   }
+}
+
+test "a download has all of 10,000 calls, and one more is refused" {
+  var db = old_desk()
+  user = fake_user("ann")
+  expect call_sheet.download(user, db, now, Query {}).lines().size == 1 + 10_000
+
+  _ = db.add_call(Call { agent_id: "ann", logged_at: now, complaint_id: 1, setup: Map() })
+  expect call_sheet.download(user, db, now, Query {}) fails calls.CallError(e)
+    and e.kind is :invalid
+  expect call_sheet.download(user, db, now, Query { filter: "period:week" }).lines().size == 1 + 1
 }

@@ -15,6 +15,7 @@ import server/saved_state
 import ./access
 import ./call_log
 import ./call_search
+import ./call_sheet
 import ./people
 import ./privacy
 import ./routes
@@ -29,6 +30,7 @@ claim never uses access.note except [
   call_log.update,
   call_log.delete,
   call_search.list,
+  call_sheet.download,
 ]
 
 fn main() {

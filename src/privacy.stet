@@ -9,6 +9,7 @@ import ../share/period { Period }
 import ./account { UserName }
 import ./call_log { Details }
 import ./call_search
+import ./call_sheet
 import ./crossing
 import ./findings
 import ./issues
@@ -70,6 +71,18 @@ pub fn hidden_in_a_search(
   claim result
 
   hides(edit db, user, change, it => call_search.list(user, it, now, query))
+}
+
+pub fn hidden_in_a_download(
+  edit db: State,
+  user: User,
+  change: NoteChange,
+  now: Now,
+  query: Query,
+) -> Proved fails nothing {
+  claim result
+
+  hides(edit db, user, change, it => call_sheet.download(user, it, now, query))
 }
 
 pub fn hidden_in_a_report(

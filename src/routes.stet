@@ -5,6 +5,7 @@ import ./account
 import ./account_mail
 import ./call_log
 import ./call_search
+import ./call_sheet
 import ./crossing
 import ./findings
 import ./issues
@@ -26,6 +27,7 @@ pub fn add(edit router: backend.Router) {
   account.add_routes(edit router)
   call_log.add_routes(edit router)
   call_search.add_routes(edit router)
+  call_sheet.add_routes(edit router)
   crossing.add_routes(edit router)
   findings.add_routes(edit router)
   issues.add_routes(edit router)
