@@ -1,9 +1,12 @@
 // The table of every call, with a column and a filter for each trait.
+import browser
+import icons { Icon }
 import extra/data_table { Column, DataTable, FilterOption, Query }
 import widgets/relative_time { RelativeTime }
 import ../../share/catalog { Catalog, Choice, set_aside_filter, trait_filter, unknown_filter_value }
 import ../../share/period { Period }
 import ../../src/call_search { CallRow }
+import ../../src/call_sheet
 import ../../src/lists
 import ./layout { PeriodSelect, Shell }
 
@@ -46,7 +49,18 @@ view CallsScreen(
 
   <title>"Calls"</title>
   <main class="flow">
-    <h1>"Calls"</h1>
+    <header>
+      <h1>"Calls"</h1>
+      <button
+        disabled={@found.total == 0}
+        on.click={
+          text = await Server.call_sheet.download(@query)
+          Files.download(File([text], "calls.csv"))
+        }
+      >
+        <Icon name={icons.download}/>"Download"
+      </button>
+    </header>
     if @found.set_aside > 0 {
       <p class="row muted set-aside">
         <span>
