@@ -23,6 +23,7 @@ test "each route keeps users apart" with scenarios {
     :shared("/_calls/crossing/grid"),
     :shared("/_calls/findings/*"),
     :shared("/_calls/issues/all"),
+    :shared("/_calls/issues/active"),
     :shared("/_calls/issues/advising"),
     :shared("/_calls/tracking/overview"),
     :shared("/_calls/call_log/one"),

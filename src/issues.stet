@@ -27,6 +27,24 @@ export query all(user: User, db: State) -> List<KnownIssue> {
   access.issues(db, user).map(((id, issue)) => shown(id, issue))
 }
 
+// Returns the issues that are open and aren't paused, oldest first.
+export query active(user: User, db: State) -> List<KnownIssue> {
+  claim succeeds and identical(
+    result,
+    db.issues.entries()
+      .filter(((_, issue)) => issue.fix is none and not setting_aside.has_retired_trait(db, issue))
+      .map(((id, issue)) => shown(id, issue)),
+  )
+
+  access.issues(db, user)
+    .filter(((_, issue)) => is_active(db, issue))
+    .map(((id, issue)) => shown(id, issue))
+}
+
+fn is_active(db: State, issue: Issue) -> Bool {
+  issue.fix is none and not setting_aside.is_paused(db, issue)
+}
+
 // Returns the issues whose advice is due on a call, oldest first.
 export query advising(user: User, db: State, number: Int) -> List<KnownIssue> {
   claim succeeds == (db.calls.row(number) is not none)
@@ -48,8 +66,7 @@ export query advising(user: User, db: State, number: Int) -> List<KnownIssue> {
 fn is_due(db: State, issue: Issue, call: Call) -> Bool {
   claim result == advises(db, issue, call)
 
-  issue.fix is none
-    and not setting_aside.is_paused(db, issue)
+  is_active(db, issue)
     and call.complaint_id == issue.complaint_id
     and issue.conditions.all(it => call.setup.get(it.trait_id) == it.value_id)
 }

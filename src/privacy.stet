@@ -164,6 +164,7 @@ pub fn hidden_in_the_other_queries(edit db: State, user: User, change: NoteChang
       call_search.my_latest(user, it),
       call_search.agents(user, it),
       issues.all(user, it),
+      issues.active(user, it),
       lists.all(user, it),
       samples.count(user, it),
       account.me(user, it),

@@ -3,7 +3,7 @@ import test_tabs { BrowserTab, css }
 import server/scenarios { TestClient, wait }
 import ./account { joined, signed_in }
 import ./call_log
-import ./desk { details, log }
+import ./desk { add_lists, details, log }
 import ./findings { Report }
 import ./issues { erase, mark, record_as, record_power_dip }
 import ./lists { entry_named, restore, retire }
@@ -163,5 +163,53 @@ test "if all of a complaint's calls are set aside, both screens say so, and not 
     tab.click("Include known issues")
     tab.click("Restarts 2 calls")
     expect tab.is_visible("In all, it's 2 of 2 calls (100%).")
+  })
+}
+
+// The issues that are named under "Nothing sets these calls apart yet".
+fn causes(tab: BrowserTab) -> List<Text> {
+  expect tab.is_visible("Nothing sets these calls apart yet")
+  tab.texts(css(".headline a"))
+}
+
+test "a panel with nothing to say names the complaint's issue, until that's marked fixed" {
+  play(() => {
+    lead = record_power_dip()
+    tab = joined("ann").open_tab("/")
+    expect causes(tab) == ["Power dip"]
+      and tab.is_visible("This complaint already has a known issue: Power dip")
+    tab.click("Power dip")
+    expect tab.address() == "/issues"
+    mark(lead, "Power dip", true)
+    tab.click("Findings")
+    expect causes(tab).is_empty() and not tab.screen().contains("already has")
+  })
+}
+
+test "it names the oldest first, and none that's paused or another complaint's, or with the switch on" {
+  play(() => {
+    lead = add_lists()
+    record_as(lead, "Sag", "Restarts", ["Two wires"])
+    record_as(lead, "Cold", "No heat", ["4.2"])
+    record_as(lead, "Crash", "Restarts", ["4.2"])
+    log(lead, 1, "Restarts", ["C wire", "4.1"])
+    tab = lead.open_tab("/")
+    expect causes(tab) == ["Sag", "Crash"]
+    expect tab.is_visible("This complaint already has known issues: Sag, Crash")
+    tab.click("Include known issues")
+    expect causes(tab).is_empty()
+    tab.click("Include known issues")
+    for name in ["Wiring", "4.2"] { retire(lead, name) }
+    wait(3s)
+    expect causes(tab) == ["Crash"]
+  })
+}
+
+test "a panel that has a headline names no issue" {
+  play(() => {
+    lead = record_power_dip()
+    record_as(lead, "Old firmware", "Wi-Fi drops", ["4.0"])
+    tab = lead.open_tab("/?complaint={entry_named(lead, "Wi-Fi drops").id}")
+    expect tab.texts(css(".headline em")) == ["Router: Mesh"] and tab.count(css(".headline a")) == 0
   })
 }

@@ -9,6 +9,7 @@
 .headline.found { background: var(--selected) }
 .headline h2 { font-size: clamp(1.2rem, 2.4vw, 1.6rem); line-height: 1.25; font-weight: 500; overflow-wrap: anywhere }
 .headline em { font-style: normal; font-weight: 700; color: var(--primary-text) }
+.known-causes { overflow-wrap: anywhere }
 .headline small { color: var(--muted-foreground) }
 
 .findings { display: grid; margin-top: 0.75rem; gap: 2rem; align-items: start; grid-template-columns: repeat(auto-fit, minmax(min(26rem, 100%), 1fr)) }

@@ -22,6 +22,7 @@ view FindingsScreen(
   live catalog = await Server.lists.all()
   live found = await Server.findings.report(complaint, @period, @include_issues)
   live known_issues = await Server.issues.all()
+  live active_issues = await Server.issues.active()
 
   // The dialog is the screen's, since a new call can move a card out of sight while a lead types.
   var recording: (Int, List<Condition>)? = none
@@ -43,7 +44,7 @@ view FindingsScreen(
       } else if report.overall.hits == 0 {
         <p class="empty">"No calls about this have been logged in this period."</p>
       } else {
-        <Headline catalog={@catalog} report={report}/>
+        <Headline catalog={@catalog} report={report} active_issues={@active_issues}/>
         <div class="findings" key={report.chosen.id}>
           <FindingList
             id="pairs"
@@ -110,7 +111,9 @@ view ComplaintLinks(report: Report, period: Period, include_issues: Bool) {
   </nav>
 }
 
-view Headline(catalog: Catalog, report: Report) {
+view Headline(catalog: Catalog, report: Report, active_issues: [KnownIssue]) {
+  live causes = active_issues.filter(it => it.complaint_id == report.chosen.id)
+
   <div class="headline" class.found={report.headline is not none}>
     if report.headline is some(finding) {
       verb = if finding.evidence is :strong { "cluster" } else { "may cluster" }
@@ -131,6 +134,16 @@ view Headline(catalog: Catalog, report: Report) {
     } else {
       <h2>"Nothing sets these calls apart yet"</h2>
       <p>"Any differences so far could be chance, or rest on too few calls."</p>
+      if not report.set_aside.is_included and not @causes.is_empty() {
+        <p class="known-causes">
+          "This complaint already has "
+          if @causes.size == 1 { "a known issue: " } else { "known issues: " }
+          for i, issue in @causes {
+            if i > 0 { ", " }
+            <a href="/issues">{issue.description.name}</a>
+          }
+        </p>
+      }
     }
     <small>
       "In all, it's {wording.hits_of_calls(report.overall)} calls ({wording.percent(report.overall)}%)."
