@@ -1,8 +1,10 @@
 #!/usr/bin/env python3
 """Logs a busy desk's calls through the built server, from many connections at once, and checks
-the findings and a known issue against its own count, and that no large request holds the server
-up. To try another size, set CALLS."""
+the findings and a known issue against its own count, that the largest download is whole, and that
+no large request holds the server up. To try another size, set CALLS."""
+import csv
 import http.client
+import io
 import json
 import os
 import random
@@ -17,6 +19,7 @@ from math import comb
 CALLS = int(os.environ.get("CALLS", 20_000))
 TRAITS, VALUES, CONNECTIONS = 10, 6, 16
 LOGIN = {"email": "lead@example.com", "password": "a-long-password"}
+QUERY = {"search": "", "filter": "", "sort": "", "page": 1, "page_size": 25}
 
 
 class Client:
@@ -64,11 +67,11 @@ def add_traits(lead):
     return traits
 
 
-def log(cookie, calls):
+def log(cookie, calls, note=""):
     agent = Client(cookie)
     for complaint, setup in calls:
         answers = [{"trait_id": trait, "value_id": value} for trait, value in setup.items()]
-        agent.call("call_log/add", details={"complaint_id": complaint, "answers": answers, "note": ""})
+        agent.call("call_log/add", details={"complaint_id": complaint, "answers": answers, "note": note})
 
 
 def exact_chance(inside, outside):
@@ -147,6 +150,36 @@ def check_issue(lead, before, calls, planted):
     assert tracked["figures"]["weeks"] == [0] * 7 + [headline["contrast"]["inside"]["hits"]]
 
 
+def check_largest_download(lead):
+    """Downloads 10,000 calls whose names and notes are as long as they can be, in four-byte letters."""
+    name, note = "𠮷" * 60, '"𠮷,\n-' + "𠮷" * 995
+    complaint = lead.call("lists/add", list="complaints", name=name)
+    setup = {it["id"]: lead.call("lists/add", list={"values_of": it["id"]}, name=name) for it in lead.call("lists/all")["traits"]}
+    query = QUERY | {"filter": f"complaint:{complaint}"}
+
+    def expect_whole_file():
+        text = Client(lead.cookie).call("call_sheet/download", query=query)
+        assert text.startswith("\ufeffCall,")
+        rows = list(csv.reader(io.StringIO(text, newline=""), strict=True))[1:]
+        assert [int(row[0]) for row in rows] == list(range(CALLS + len(rows), CALLS, -1))
+        assert all(row[3:] == [name] * (1 + TRAITS) + [note] for row in rows)
+        return len(rows)
+
+    # A file that's made while others are logging has no gaps either.
+    with ThreadPoolExecutor(CONNECTIONS) as pool:
+        logging = [pool.submit(log, lead.cookie, [(complaint, setup)] * (10_000 // CONNECTIONS), note) for _ in range(CONNECTIONS)]
+        while not all(it.done() for it in logging):
+            expect_whole_file()
+
+    start = time.monotonic()
+    assert expect_whole_file() == 10_000
+    print(f"Downloading and reading the largest file took {time.monotonic() - start:.2f} s.")
+
+    log(lead.cookie, [(complaint, {})])
+    reply, body = Client(lead.cookie).post("call_sheet/download", {"query": query})
+    assert 400 <= reply.status < 500 and b"narrow the search" in body, (reply.status, body[:200])
+
+
 def swollen(value):
     """Yields a copy for each text or list in the value, with that one as large as a request may be."""
     if isinstance(value, dict):
@@ -165,7 +198,8 @@ def check_large_requests(lead):
     details = lead.call("call_log/one", number=number)["details"]
     name = lead.call("account/me")["name"]
     requests = {
-        "call_search/list": {"query": {"search": "", "filter": "", "sort": "", "page": 1, "page_size": 25}},
+        "call_search/list": {"query": QUERY},
+        "call_sheet/download": {"query": QUERY | {"search": "zebra"}},
         "call_log/add": {"details": details},
         "call_log/update": {"number": number, "change": {"was": details, "now": details}},
         "call_log/delete": {"number": number, "seen": details},
@@ -187,7 +221,8 @@ with tempfile.TemporaryDirectory() as folder:
     try:
         lead = sign_in()
         check(lead)
-        check_large_requests(lead)
+        check_largest_download(Client(lead.cookie))
+        check_large_requests(Client(lead.cookie))
     finally:
         server.kill()
         server.wait()
