@@ -33,6 +33,8 @@ pub data CallPage { rows: List<CallRow>, total: Int, query: Query, set_aside: In
 const most_query_bytes = 16_000
 
 export query list(user: User, db: State, now: Now, query: Query) -> CallPage {
+  claim if succeeds { result.total == matching_calls(db, user, now, query).0.size }
+
   (found, set_aside) = matching_calls(db, user, now, query)
   page = query.page_of(in_order(db, found, query))
   CallPage {
@@ -50,6 +52,8 @@ pub fn matching_calls(
   now: Moment,
   query: Query,
 ) -> (List<(Int, Call)>, Int) {
+  claim if succeeds { are_saved_once(db, result.0) }
+
   if query.search.size + query.filter.size + query.sort.size > most_query_bytes {
     fail calls.invalid("That search is too long. Try fewer words or filters.")
   }
@@ -71,7 +75,16 @@ pub fn matching_calls(
   (found, set_aside)
 }
 
+pub spec fn are_saved_once(db: State, found: [(Int, Call)]) -> Bool {
+  (every (number, call) in found { identical(db.calls.row(number), some(call)) })
+    and every j in 0..found.size {
+      every i in 0..j { found[i].0 < found[j].0 }
+    }
+}
+
 pub fn in_order(db: State, take found: List<(Int, Call)>, query: Query) -> List<(Int, Call)> {
+  claim is_permutation(result, old found)
+
   order = query.order("-number")
   match order.field {
     "complaint" =>
@@ -152,8 +165,17 @@ fn with_words(
   notes: [Text],
   words: [Text],
 ) -> List<(Int, Call)> {
+  proved require are_saved_once(db, found)
+  claim are_saved_once(db, result)
+
+  spec all = found
   var kept = List<(Int, Call)>()
   for at, (number, call) in take found {
+    invariant are_saved_once(db, kept)
+    invariant every (earlier, _) in kept {
+      every i in at..all.size { earlier < all[i].0 }
+    }
+
     if has_words(row(db, number, call), notes[at], words) { kept.push((number, call)) }
   }
 

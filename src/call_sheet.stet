@@ -15,6 +15,16 @@ const most_calls = 10_000
 
 // Returns the text of calls.csv, whichever page the query is on.
 export query download(user: User, db: State, now: Now, query: Query) -> Text {
+  claim if succeeds {
+    matching = call_search.matching_calls(db, user, now, query).0
+    listed = call_search.in_order(db, matching, query)
+    is_file_of(result, db, listed, notes_of(db, user, listed))
+  }
+
+  claim succeeds
+    == (call_search.matching_calls(db, user, now, query) succeeds
+      and call_search.matching_calls(db, user, now, query).0.size <= 10_000)
+
   (found, _) = call_search.matching_calls(db, user, now, query)
   if found.size > most_calls {
     fail calls.invalid(
@@ -25,17 +35,25 @@ export query download(user: User, db: State, now: Now, query: Query) -> Text {
   ordered = call_search.in_order(db, found, query)
 
   // The notes are fetched apart from the writing, so that privacy.stet can follow them.
-  notes = ordered.map(((number, _)) => access.note(db, user, number) else "")
-  written(db, ordered, notes)
+  written(db, ordered, notes_of(db, user, ordered))
 }
 
-// `notes` has each call's note, or "" if the user can't see one.
+// Returns each call's note, or "" if the user can't see one.
+fn notes_of(db: State, user: User, ordered: [(Int, Call)]) -> List<Text> {
+  ordered.map(((number, _)) => access.note(db, user, number) else "")
+}
+
 fn written(db: State, ordered: [(Int, Call)], notes: [Text]) -> Text {
+  proved require notes.size == ordered.size
+  claim is_file_of(result, db, ordered, notes)
+
   traits = lists.active_traits(db)
-  var file = Text(spreadsheet.byte_order_mark)
-  spreadsheet.add_row(edit file, headings(traits))
+  var file = spreadsheet.byte_order_mark + spreadsheet.row(headings(traits))
+  spec top = file.bytes
   for at, (number, call) in ordered {
-    spreadsheet.add_row(edit file, cells(db, traits, number, call, notes[at]))
+    invariant file.bytes == top + rows_up_to(at, db, traits, ordered, notes)
+
+    file.add(spreadsheet.row(cells(db, traits, number, call, notes[at])))
   }
 
   file
@@ -60,4 +78,23 @@ fn cells(db: State, traits: [Trait], number: Int, call: Call, note: Text) -> Lis
 fn to_the_minute(at: Moment) -> Text {
   clock = time.time_of_day(at)
   "{time.date(at)} {clock.hour.zero_pad(2)}:{clock.minute.zero_pad(2)}"
+}
+
+// It has the headings, a row for each of the calls in turn, and nothing else.
+spec fn is_file_of(file: Text, db: State, ordered: [(Int, Call)], notes: [Text]) -> Bool {
+  traits = lists.active_traits(db)
+  top = "\u{feff}".bytes + spreadsheet.row(headings(traits)).bytes
+  file.bytes == top + rows_up_to(ordered.size, db, traits, ordered, notes)
+}
+
+spec fn rows_up_to(
+  end: Int,
+  db: State,
+  traits: [Trait],
+  ordered: [(Int, Call)],
+  notes: [Text],
+) -> [u8] {
+  range_list(0, end).flat_map(at => {
+    spreadsheet.row(cells(db, traits, ordered[at].0, ordered[at].1, notes[at])).bytes
+  })
 }

@@ -29,12 +29,15 @@ export query all(user: User, db: State) -> List<KnownIssue> {
 
 // Returns the issues that are open and aren't paused, oldest first.
 export query active(user: User, db: State) -> List<KnownIssue> {
-  claim succeeds and identical(
-    result,
-    db.issues.entries()
-      .filter(((_, issue)) => issue.fix is none and not setting_aside.has_retired_trait(db, issue))
-      .map(((id, issue)) => shown(id, issue)),
-  )
+  claim succeeds
+    and identical(
+      result,
+      db.issues.entries()
+        .filter(
+          ((_, issue)) => issue.fix is none and not setting_aside.has_retired_trait(db, issue)
+        )
+        .map(((id, issue)) => shown(id, issue)),
+    )
 
   access.issues(db, user)
     .filter(((_, issue)) => is_active(db, issue))

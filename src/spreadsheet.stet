@@ -8,11 +8,16 @@ pub const byte_order_mark = "\u{feff}"
 // A spreadsheet may skip a tab or a line break, and may read a full-width sign as the usual one.
 const formula_starts: [Str] = ["=", "+", "-", "@", "＝", "＋", "－", "＠", "\t", "\r", "\n"]
 
-pub fn add_row(edit file: Text, cells: [Text]) {
-  csv.add_exact_row(edit file, cells.map(it => defused(it)), ',')
+pub fn row(cells: [Text]) -> Text {
+  var line = ""
+  csv.add_exact_row(edit line, cells.map(it => defused(it)), ',')
+  line
 }
 
 fn defused(cell: Str) -> Text {
+  claim result == cell or result == "'{cell}"
+  claim result.is_empty() or result[0] is not ('=' | '@' | '+' | '-') or is_signed_number(result)
+
   if formula_starts.any(it => cell.starts_with(it)) and not is_signed_number(cell) {
     "'{cell}"
   } else {

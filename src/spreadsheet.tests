@@ -1,11 +1,5 @@
-fn written(cells: [Text]) -> Text {
-  var file = ""
-  add_row(edit file, cells)
-  file
-}
-
-expect written(["900", "", "Café", "4.10", "007"]) == "900,,Café,4.10,007\r\n"
-expect written(["a, b", `"c"`, "d\ne"]) == "\"a, b\",\"\"\"c\"\"\",\"d\ne\"\r\n"
+expect row(["900", "", "Café", "4.10", "007"]) == "900,,Café,4.10,007\r\n"
+expect row(["a, b", `"c"`, "d\ne"]) == "\"a, b\",\"\"\"c\"\"\",\"d\ne\"\r\n"
 
 test "a cell that could run as a formula gets a ' in front" {
   cell = each(
@@ -27,7 +21,7 @@ test "a cell that could run as a formula gets a ' in front" {
     "--1",
     "=HYPERLINK(\"a\",\"b\")",
   )
-  expect csv.rows(written([cell, cell]), ',') == [["'{cell}", "'{cell}"]]
+  expect csv.rows(row([cell, cell]), ',') == [["'{cell}", "'{cell}"]]
 }
 
 test "nothing else is altered" {
@@ -46,7 +40,7 @@ test "nothing else is altered" {
     "a\r\nb",
     " a ",
   )
-  expect csv.rows(written([cell, cell]), ',') == [[cell, cell]]
+  expect csv.rows(row([cell, cell]), ',') == [[cell, cell]]
 }
 
 type Piece = letter | accent | comma | quote | line_feed | carriage_return | space | equals | minus
@@ -72,5 +66,5 @@ test "any row reads back as it was, apart from a ' before a formula" (drawn: Lis
     expected.push(if could_run { "'{cell}" } else { cell })
   }
 
-  expect csv.rows(written(cells) + written(cells), ',') == [expected, expected]
+  expect csv.rows(row(cells) + row(cells), ',') == [expected, expected]
 }
