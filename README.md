@@ -6,7 +6,14 @@ Thermostat support agents log the setup behind every call, and the app finds the
 - **Compare** shows any two traits as a grid, and says why a pair is or isn't listed.
 - **Known issues** has the findings that a lead has recorded, and shows whether each fix has worked. Findings and Compare set aside the calls that could be from one, unless "Include known issues" is on.
 - **Log a call** takes a click for each trait that was learned. It then gives the advice of any known issue that the call fits, or else says if it fits a known pattern.
-- **Calls** has the calls behind each figure. **Lists** and **People** are the lead's.
+- **Calls** has the calls behind each figure, and downloads them. **Lists** and **People** are the lead's.
+
+## Downloading calls
+"Download" saves calls.csv, with every call that the table matches, up to 10,000. A lead's file has every note, and an agent's has only their own. Notes may name customers, so mind who it's sent to.
+
+- **A spreadsheet may read version 4.10 as 4.1,** and change other cells that look like numbers or dates. The file has them as they are. To keep them so, import it with those columns set to text.
+- A cell that could run as a formula has a ' in front, which Excel shows. Nothing else is altered.
+- That only protects a spreadsheet that splits the file at its commas. Where Excel splits at semicolons, as in much of Europe, import the file and choose the comma. Otherwise part of a note could become a cell of its own, and run.
 
 ## Starting it
 
@@ -54,11 +61,19 @@ Of known issues, for any saved rows (src/setting_aside.stet, src/issues.stet and
 - While an issue is open and isn't paused, no call that could be from a home with its values counts, however little the agent learned, unless the switch is on.
 - A call that's newer than every issue's fix always counts.
 - The server offers a call the advice of exactly the open issues that it fits and that aren't paused, in the order that they're stored, which is oldest first.
+- Findings is sent exactly the issues that are open and aren't paused, in that same order.
 - The Known issues screen is sent every issue, with whether it's paused, and the right counts for its bars, its weeks and the calls that it sets aside.
 
+Of the file that the server sends for a download, for any saved rows (src/call_sheet.stet and src/spreadsheet.stet):
+- It has the headings, a row for each call that the table counts, and nothing else. No call is there twice. Which calls match, their order, and what's in each cell are only tested.
+- It's refused exactly when more than 10,000 calls match, or when the table's own search would be.
+- A cell is changed only by a ' in front, and none is left starting with =, @, + or -, unless it's a plain number. What counts as one, and the quoting, are only tested.
+
+A download is a query, so the compiler doesn't let it change anything that's saved.
+
 Of notes (src/privacy.stet):
-- Writing, changing or erasing another person's note makes no difference to any reply or refusal that an agent gets about calls, lists, findings, issues or names, including a search's rows and total. Nor does it change what they save.
-- Only one function can read a note, and it gives one to its author and the leads, and to nobody else. Only reading, correcting, deleting and searching calls may use it.
+- Writing, changing or erasing another person's note makes no difference to any reply or refusal that an agent gets about calls, lists, findings, issues or names, including a search's rows and total, and a download. Nor does it change what they save.
+- Only one function can read a note, and it gives one to its author and the leads, and to nobody else. Only reading, correcting, deleting, searching and downloading calls may use it.
 
 The first of those covers the exports that privacy.stet lists, which is all that an agent may use apart from signing in and passwords. It says nothing of how long a reply takes.
 
@@ -67,14 +82,17 @@ No proof covers a request that panics. They all trust Stet's libraries to store 
 ## What's only tested
 - The ratings, and the number of comparisons. A rating is from Fisher's exact test, and "strong" allows for that number. They're compared with an exact count, on drawn tables of up to 125 calls, and on one desk of 20,000.
 - That nothing is listed twice, the order of ties, and which complaints and traits are offered or chosen by default. src/drawn_desks.tests compares whole reports, grids and patterns with a slow model, with issues and without.
-- The order of the Known issues screen, which card names an issue, and that advice takes a pattern's place.
+- The order of the Known issues screen, which card or panel names an issue, and that advice takes a pattern's place.
 - That a valid change is accepted.
 - That the table of calls filters, sorts and searches rightly, has the calls that a finding counts, and says how many are set aside.
+- That a download reads back as CSV with the right cells, in the order of the table's pages, and that the button saves it. No test opens it in a real spreadsheet.
 - That a list's names are unique, and that the sample only loads while the lists are empty.
 - That no reply gives away an email address, that visitors are refused, and all about accounts.
 - The rest of the page, including the switch and its links, stale screens, lost replies, restarts, and that an interrupted call is kept.
 
 The findings are worked out afresh each time. With 20,000 calls and ten traits that took 0.2 seconds (test/busy_desk.py). The time grows with the calls, and with the square of the number of traits. A request may hold 256 MB, which with ten traits is enough for a period of about 300,000 calls. Past that, a search and then the findings are refused, and only a shorter period works, as in /?period=quarter. Issues add nothing to what's held for each call. At 320,000 calls, 90 issues added half a second to a grid or a report, and their own screen took 1.6 seconds.
+
+A download of 10,000 calls with ten traits, whose names and notes are all as long as they can be, is 67 MB and took half a second. Past about 90 MB, which takes over 20 such traits, a request may run out of memory, and then nothing is saved.
 
 ## Stet's parts
 The page uses the starter's look, data_table, icons, avatar, dialog, drafts, toasts, menus and relative_time. It leaves out:
@@ -82,6 +100,8 @@ The page uses the starter's look, data_table, icons, avatar, dialog, drafts, toa
 - tabs, since each complaint is a link with an address of its own.
 - tooltips, since every figure is printed beside its bar.
 - shortcuts, since Tab and the arrow keys already work the form.
+
+The download doesn't use server/sheets or `csv.Writer.for_people`, which would also put a ' inside a note, as before each "- " of a list.
 
 There's no part for charts, so the bars and an issue's weeks are drawn in CSS.
 
