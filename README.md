@@ -26,58 +26,58 @@ Check a change with `stet prove --thorough` and `stet test --thorough --scripts`
 NOTES.md has the rules. Start reading at src/state.stet for the data, src/access.stet for who may do what, share/contrast.stet and src/comparing.stet for the comparisons, and src/setting_aside.stet for the calls that an issue keeps out of them.
 
 ## What's proved
+These proofs are about what the server saves and sends. On the page, only the rounding of a percentage is proved. No proof covers a request that panics or runs out of memory, and they all trust Stet's libraries to store the rows and to say who is signed in.
+
 Of every change that the server can make (src/state.stet):
 - Nobody can edit or delete another person's call, change its note, or log a call under their account. Sample calls are nobody's, and only a lead can touch them.
 - A call is dated when it's logged, and a sample call no later than when it's loaded. Its author and time never change, its note is deleted with it, and its number is never used again.
 - Whatever is newly put on a call is on its list, and isn't retired.
-- Only a lead can add, rename or retire a complaint, a trait or a value, and none is ever erased. No value is ever given the name "Unknown".
-- Only a lead can set someone else's name. Nobody is given a name that matches another's, or "Sample". What counts as a match is only tested, and lookalike letters of two alphabets don't.
+- Only a lead can add, rename or retire a complaint, a trait or a value, and none is ever erased.
 - Only a lead can record, change or delete an issue. No change touches both an issue and a call or a note, so removing the sample leaves the issues.
-- An issue keeps its complaint and its values. No finding is recorded while another issue has it, and no issue is given a name that matches another's.
+- An issue keeps its complaint and its values, and no two issues have the same ones.
+- Only a lead can set someone else's name.
+- No person is given a name that matches another's or "Sample", no issue one that matches another issue's, and no value one that matches "Unknown". Which names match is only tested. Two can still look the same, by a lookalike letter or by certain characters that can't be seen (REVIEWS.md).
 
-Those rules are also checked on every save. Of rows that another build saved, as in a backup, a start checks only that each call's answers and each issue's values are on their lists, that a call's note is its author's, and that its number can't be given out again.
+Those rules are also checked on every save. Data from another build, as in a backup, gets fewer checks when the server starts: that the answers of calls and issues are on their lists, that each note belongs to its call's author, and that no call's number can be given out again.
 
 Of particular saves:
-- A call that's logged or corrected has just the complaint, the values and the note that were entered.
-- Retiring or restoring an entry does just that to it.
-- Logging, correcting or deleting a call changes no other call or note, and retiring something changes no call.
-- Recording, editing, marking, reopening or deleting an issue does just that to it, and changes no other. A mark notes the time, and the newest call so far.
+- A call that's logged has just the complaint, the values and the note that were sent.
+- Retiring or restoring an entry changes nothing else about it, no other entry, and no call.
+- Logging, correcting or deleting a call changes no other call or note.
+- Recording, editing, marking, reopening or deleting an issue does just that, and changes no other issue. Marking one fixed notes the time, and the newest call so far.
+- Correcting a call or editing an issue saves the changes that were sent. That the rest of its answers and text stay as they were is only tested.
 
-Of the report, the grid and the pattern that the server sends, for any saved rows (src/findings_spec.stet and src/comparing_spec.stet):
-- They count just the period's calls, or all of them for a pattern, and compare just the traits that aren't retired.
-- Of those calls, they count exactly the ones that no issue sets aside. With the switch on, a report or a grid counts them all, and so does everything if there are no issues.
-- Each says how many of the calls that it counts are made up. A report or a grid also says how many are set aside, counting each once.
-- The counts on both sides are right, and a call whose trait is unknown is on neither.
-- A value is listed exactly when it has five calls on each side and a raised share. A pair is listed exactly when it has those, and a higher share and a wider gap than each of its traits alone.
-- A pair is never listed unless each of its values has also been seen with a different partner.
-- Findings are in the order of their ratings, and then of their gaps. None comes ahead of the headline, which is missing only if they could all be chance.
-- A call is shown the strongest known pattern that it fits, and none only if it fits none. Half of a strong pair isn't one.
-- A grid has a square for just those pairs that some call has, and counts the calls that it leaves out.
-- Every listed complaint has a report, and a grid too if there are two traits to compare.
+Of the findings, Compare's grid and a call's known pattern (src/findings_spec.stet and src/comparing_spec.stet):
+- They count exactly the period's calls that no issue sets aside, and compare just the traits that aren't retired. A pattern's period is all time. With "Include known issues" on, the findings and the grid count all of the period's calls.
+- Each says how many of the calls that it counts are made up. The findings and the grid also say how many are set aside, counting each once.
+- The counts on both sides of a comparison are right, and a call whose trait is unknown is on neither.
+- A value is listed exactly when each side has at least five calls, and the complaint's share is higher with the value than without. A pair needs the same, and also a higher share and a wider gap between its bars than each of its values alone.
+- Two values are never listed as a pair unless each has also been seen without the other.
+- Findings are ordered by their rating, such as "Strong evidence", and then by their gap. The headline is the strongest, and is missing only if they could all be chance.
+- A call's pattern is the strongest finding with strong evidence that it fits, and is missing only if it fits none. Half of a strong pair doesn't count.
+- The grid has figures for just those pairs that some call has, and says how many calls it leaves out.
+- Every listed complaint gets its findings, and a grid too if there are two traits to compare.
 
-These take the ratings as they come. Each is proved to be worked out from its own finding's counts, but the statistics are only tested. On the page, only the rounding of a percentage is proved.
+Each rating is worked out from its own finding's counts, but the statistics are only tested.
 
-Of known issues, for any saved rows (src/setting_aside.stet, src/issues.stet and src/tracking.stet):
-- While an issue is open and isn't paused, no call that could be from a home with its values counts, however little the agent learned, unless the switch is on.
-- A call that's newer than every issue's fix always counts.
-- The server offers a call the advice of exactly the open issues that it fits and that aren't paused, in the order that they're stored, which is oldest first.
-- Findings is sent exactly the issues that are open and aren't paused, in that same order.
+Of known issues (src/setting_aside.stet, src/issues.stet and src/tracking.stet):
+- While an issue is open and isn't paused, no call that could be from a home with its values counts in the findings, however little the agent learned, unless "Include known issues" is on.
+- Once every issue is marked fixed, each later call counts.
+- A call gets advice from exactly those open issues that it fits and that aren't paused.
+- The Findings screen is told exactly which issues are open and aren't paused.
 - The Known issues screen is sent every issue, with whether it's paused, and the right counts for its bars, its weeks and the calls that it sets aside.
 
-Of the file that the server sends for a download, for any saved rows (src/call_sheet.stet and src/spreadsheet.stet):
-- It has the headings, a row for each call that the table counts, and nothing else. No call is there twice. Which calls match, their order, and what's in each cell are only tested.
-- It's refused exactly when more than 10,000 calls match, or when the table's own search would be.
-- A cell is changed only by a ' in front, and none is left starting with =, @, + or -, unless it's a plain number. What counts as one, and the quoting, are only tested.
+That each issue comes with the right name and advice, and that the oldest comes first, is only tested.
 
-A download is a query, so the compiler doesn't let it change anything that's saved.
+Of a download (src/call_sheet.stet and src/spreadsheet.stet):
+- The file is made from the headings and each matching call, once, and nothing else. That's as many calls as the table counts for the same search. Which calls match, their order, and how each is written as a row are only tested.
+- It's refused only if more than 10,000 calls match, or the search itself is refused, as a very long one is. With more than 10,000, it always is.
+- The guard against formulas changes a cell only by a ' in front, and leaves none starting with =, @, + or -, apart from a plain number. That every cell goes through this guard, and what counts as a plain number, are only tested.
+- It changes nothing that's saved. It's a query, so the compiler doesn't let it.
 
 Of notes (src/privacy.stet):
-- Writing, changing or erasing another person's note makes no difference to any reply or refusal that an agent gets about calls, lists, findings, issues or names, including a search's rows and total, and a download. Nor does it change what they save.
-- Only one function can read a note, and it gives one to its author and the leads, and to nobody else. Only reading, correcting, deleting, searching and downloading calls may use it.
-
-The first of those covers the exports that privacy.stet lists, which is all that an agent may use apart from signing in and passwords. It says nothing of how long a reply takes.
-
-No proof covers a request that panics. They all trust Stet's libraries to store the rows and to say who is signed in.
+- Another person's note makes no difference to any reply or refusal that an agent gets, including a search or a download, or to anything that they save. So they can't tell what it says, or that there is one. This covers all that an agent may use apart from signing in and passwords, but not how long a reply takes.
+- A note can be read by its author and the leads, and by nobody else. It's only read to show, correct or delete its call, or to search or download calls.
 
 ## What's only tested
 - The ratings, and the number of comparisons. A rating is from Fisher's exact test, and "strong" allows for that number. They're compared with an exact count, on drawn tables of up to 125 calls, and on one desk of 20,000.
