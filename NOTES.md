@@ -17,6 +17,7 @@ Who may see and do what:
 - Only a lead can add, rename, retire or restore a complaint, a trait or a value.
 - Only a lead can record, change or delete an issue, and doing so changes no call.
 - Only a lead can invite people, see their email addresses, change their names or roles, or disable them.
+- Once someone is no longer a lead, or is disabled, no invitation that they were the last to send lets anyone in.
 - Sample calls belong to nobody, and only a lead can add or remove them.
 
 What's saved:
@@ -69,7 +70,7 @@ What's shown:
 - An issue's chart has the calls that fit it in each of the last eight weeks. The latest week is the same as "Last 7 days".
 - Reopening an issue forgets when it was fixed, so marking it again starts "since" afresh.
 - A finding can be recorded from a card that has gone stale, even if it's no longer listed.
-- There may be several leads, and any of them can demote or disable another.
+- There may be several leads, and any of them can demote or disable another. That withdraws each unaccepted invitation that the other was the last to send, for either role, and enabling or promoting them brings none back. People who have joined stay.
 - People choose their own names, so a lookalike letter can imitate a colleague's.
 - A deleted note can't be read in the app, but the server's log of changes and its backups keep it for a time.
 - With every complaint retired, the first screen shows a new desk's welcome, and the old findings are reached by their addresses.

@@ -88,6 +88,7 @@ Of notes (src/privacy.stet):
 - That a download reads back as CSV with the right cells, in the order of the table's pages, and that the button saves it. No test opens it in a real spreadsheet.
 - That a list's names are unique, and that the sample only loads while the lists are empty.
 - That no reply gives away an email address, that visitors are refused, and all about accounts.
+- That a lead's invitations go when they're disabled or demoted. src/invitations.tests compares drawn histories with a model, and every save checks that no invitation is left whose recorded sender isn't an enabled lead.
 - The rest of the page, including the switch and its links, stale screens, lost replies, restarts, and that an interrupted call is kept.
 
 The findings are worked out afresh each time. With 20,000 calls and ten traits that took 0.2 seconds (test/busy_desk.py). The time grows with the calls, and with the square of the number of traits. A request may hold 256 MB, which with ten traits is enough for a period of about 300,000 calls. Past that, a search and then the findings are refused, and only a shorter period works, as in /?period=quarter. Issues add nothing to what's held for each call. At 320,000 calls, 90 issues added half a second to a grid or a report, and their own screen took 1.6 seconds.
@@ -112,6 +113,7 @@ For a hosting service, run `stet release --verify --target x86_64-linux-gnu` and
 - HOST=0.0.0.0 serves other machines, and PORT is 8080 by default. HOSTS lists the names that people call it by, separated by commas, such as notes.example.com or a router's nas.lan or nas.fritz.box. The server refuses any other, apart from an address or a local name such as localhost.
 - STET_BEHIND_PROXY=https says that a proxy in front of it handles TLS. With no proxy, as on a local network, set it to `none`. Passwords and cookies then travel unencrypted.
 - DATA is the folder that it saves in, which has to be on a disk that lasts. After the first start, set DATA_THERE=1, so that it won't start empty if that disk is missing. Back it up with `out/backup --from FOLDER --to NEW_FOLDER`, and never with cp.
-- A release from before known issues won't start on data that has one, unless it's told to drop them (`stet doc STORE-MIGRATIONS.back`).
+- An older release won't start on data that has something it lacks, such as a known issue or who sent an invitation, unless it's told to drop that (`stet doc STORE-MIGRATIONS.back`).
+- Disabling or demoting a lead withdraws the unaccepted invitations that they were the last to send. Invitations from before that rule stay, since their senders weren't recorded. Under People, withdraw any that you don't expect, or send them again.
 - ADMIN_EMAIL and ADMIN_PASSWORD add a lead. Use an address that's yours, since its mail can reset the password. Leads can demote or disable each other. If no lead can sign in, a new address adds another.
 - SMTP is the mail relay's HOST:PORT, and SMTP_LOGIN is user:password@HOST if it needs a login. MAIL_FROM is the sender's address, and SITE_URL is where a mail's links lead.

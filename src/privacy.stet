@@ -200,6 +200,7 @@ spec fn look_alike(one: State, other: State, user: User) -> Bool {
     and (every id: Text { identical(one.names.row(id), other.names.row(id)) })
     and (every id: Int { identical(one.entries.row(id), other.entries.row(id)) })
     and (every id: Text { identical(one.issues.row(id), other.issues.row(id)) })
+    and (every id: Text { identical(one.inviters.row(id), other.inviters.row(id)) })
     and every number: Int {
       (note, other_note) = (one.notes.row(number), other.notes.row(number))
       identical(one.calls.row(number), other.calls.row(number))

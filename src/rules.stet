@@ -1,6 +1,8 @@
 // What each rule in `State.rules` and `State.invariants` tests, given the State before a change and
 // after it.
+import server/members { Member }
 import ./naming
+import ./roles
 import ./state { Call, State }
 
 pub fn changes_only_own_name(before: State, after: State, user_id: Str) -> Bool {
@@ -11,6 +13,14 @@ pub fn gives_only_own_names(before: State, after: State) -> Bool {
   after.names.all_changes(before.names, (id, _, new_name) => {
     name = new_name else return true
     after.is_own_name(id, name)
+  })
+}
+
+// This looks at every row, since dismissing a lead needn't change any.
+pub fn has_only_invitations_of_leads(db: State, member: fn(Str) -> Member?) -> Bool {
+  db.inviters.all().to_list().all(((id, inviter_id)) => {
+    inviter = member(inviter_id) else return false
+    member(id)?.invited == true and roles.is_lead(inviter.role) and not inviter.disabled
   })
 }
 

@@ -83,6 +83,9 @@ pub type State {
   pub calls: store.Table<Int, Call, store.InMemory, CallIndexes> = store.Table(),  // by number
   pub notes: store.Table<Int, Private<NoteText>> = store.Table(),  // by their call's number
   pub issues: store.Table<Text, Issue> = store.Table(),  // by id, and so oldest first
+  // The last lead to send each unaccepted invitation, by the invited person's id. One that an
+  // earlier release sent has no row.
+  pub inviters: store.Table<Text, Text> = store.Table(),
   last_call_number: Int = 0,
 }
 
@@ -146,7 +149,16 @@ pub State is saved_state.Stored {
   // nothing is saved. A rule with a `proved require` is also proved of every mutation.
   fn rules(before: State, after: State, edit tx: saved_state.Tx) {
     // A new table won't compile until it's listed here.
-    State { names: _, entries: _, calls: _, notes: _, issues: _, last_call_number: _ } = after
+    State {
+      names: _,
+      entries: _,
+      calls: _,
+      notes: _,
+      issues: _,
+      inviters: _,
+      last_call_number: _,
+    } = after
+
     (user_id, is_lead) = (copy tx.user_id, roles.is_lead(tx.role))
 
     kept_lists = tx.keeps_rule(
@@ -244,6 +256,12 @@ pub State is saved_state.Stored {
       rules.gives_issues_own_names(before, after),
     )
     proved require kept_distinct
+
+    // The prover knows nothing of the accounts, so this is only checked.
+    tx.guard_rule(
+      "an invitation waits only while its sender is a lead",
+      rules.has_only_invitations_of_leads(after, id => tx.members.get(id)),
+    )
   }
 
   // A start also checks these of rows that another build saved, as in a backup.

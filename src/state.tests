@@ -55,6 +55,21 @@ test "nobody is given a name that reads as someone else's, or as the sample's, o
   }
 }
 
+test "an invitation waits only while its sender is a lead who isn't disabled" {
+  expect not is_allowed("lee", Role.lead.rank(), db => db.inviters.put("flo", "nobody"))
+
+  var db = State {}
+  db.inviters.put("flo", "di")
+  (role, disabled, invited) = (each(Role.agent, Role.lead), each(false, true), each(false, true))
+  team = [
+    members.Member { id: "di", name: "", role: role.rank(), disabled },
+    members.Member { id: "flo", name: "", role: 0, invited },
+  ]
+
+  expect rules.has_only_invitations_of_leads(db, id => team.first_where(it => it.id == id))
+    == (role is :lead and not disabled and invited)
+}
+
 test "an entry is never erased, or moved to another list" {
   rank = Role.lead.rank()
   expect is_allowed("lee", rank, db => db.entries.put(1, Entry {
