@@ -36,6 +36,7 @@ What's saved:
 What's shown:
 - A call whose trait is unknown is left out of both sides of every comparison that involves that trait.
 - A pair is listed only if it beats each of its traits alone.
+- Rounding decides no count, rating or listed finding.
 - An open issue sets aside every call that isn't clear of it, whatever the call's complaint. A fixed one sets aside only those that were already logged when it was marked, including those in doubt. Both go by each call's present answers.
 - While one of its traits is retired, an issue is paused: it sets nothing aside, and gives no advice. A retired value or complaint doesn't affect it.
 - Unless "Include known issues" is on, no call that's set aside counts in a finding, a grid or a known pattern, and every other call counts.
@@ -47,7 +48,9 @@ What's shown:
 - "The rest" of a pair is every other call where both traits are known, including those with just one of the two values.
 - Only a raised share is listed, and a single value needs five calls on each side, as a pair does.
 - Findings are ordered by their evidence, then by their gap, and then by when their values were added. The headline is the first of them all, whether it's a pair or a single value, unless that could be chance.
-- A gap is shown as the difference of the two rounded shares. What's listed is decided on the exact ones, so a pair can seem to tie with a trait that it just beats.
+- A comparison's two shares get the fewest decimals, from none to four, at which unequal shares read differently, and neither reads as 0% unless it's exactly that. If four aren't enough, they get four. A share that stands alone, as in a square or beside a side with no calls, only avoids a false 0%. Halves round up, and trailing zeros are dropped.
+- A gap is shown as the difference of the two shares shown. Each comparison is rounded by itself, so a pair can seem to tie with a trait that it just beats, or even to trail it.
+- If every bar of a card or panel is under 2%, before rounding, its tracks end at 2% instead of 100%, and it says so. An issue's bars before and since its fix count together, and a side with no calls doesn't count. A share above zero always draws some of its bar.
 - A retired trait is no longer compared. A retired value or complaint still is, and an edit may keep any of them.
 - A search of the calls, with its filters, can be up to 16,000 bytes long.
 - A period counts back from now, in days of 24 hours.

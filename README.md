@@ -26,7 +26,7 @@ Check a change with `stet prove --thorough` and `stet test --thorough --scripts`
 NOTES.md has the rules. Start reading at src/state.stet for the data, src/access.stet for who may do what, share/contrast.stet and src/comparing.stet for the comparisons, and src/setting_aside.stet for the calls that an issue keeps out of them.
 
 ## What's proved
-These proofs are about what the server saves and sends. On the page, only the rounding of a percentage is proved. No proof covers a request that panics or runs out of memory, and they all trust Stet's libraries to store the rows and to say who is signed in.
+These proofs are about what the server saves and sends. On the page, only the rounding of shares is proved. No proof covers a request that panics or runs out of memory, and they all trust Stet's libraries to store the rows and to say who is signed in.
 
 Of every change that the server can make (src/state.stet):
 - Nobody can edit or delete another person's call, change its note, or log a call under their account. Sample calls are nobody's, and only a lead can touch them.
@@ -59,6 +59,13 @@ Of the findings, Compare's grid and a call's known pattern (src/findings_spec.st
 - Every listed complaint gets its findings, and a grid too if there are two traits to compare.
 
 Each rating is worked out from its own finding's counts, but the statistics are only tested.
+
+Of the shares on the page (site/src/shares.stet):
+- Each is rounded to the nearest, and a half up. A comparison gets the fewest decimals, up to four, that show a difference between unequal shares, and between each and zero.
+- A share above zero is never rounded to zero, unless its side has over two million calls, and always fills some of its track.
+- Tracks end at 2% only if every bar on them is under that.
+
+How the figures are written out, that low bars do get such a track, and that each screen uses all this are only tested.
 
 Of known issues (src/setting_aside.stet, src/issues.stet and src/tracking.stet):
 - While an issue is open and isn't paused, no call that could be from a home with its values counts in the findings, however little the agent learned, unless "Include known issues" is on.

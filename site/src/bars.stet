@@ -1,26 +1,62 @@
-// A contrast as paired bars. Every bar runs from 0 to 100%, so any two can be compared by eye.
+// A contrast as paired bars.
 import ../../share/catalog { Catalog }
 import ../../share/contrast { Condition, Contrast, Tally }
+import ./shares { Track }
 import ./wording
 
-pub view PairedBars(contrast: Contrast, inside_label: Str, says_if_empty: Bool = false) {
-  <div class="bars">
+// What all the bars of one card or panel have in common, so that they line up. `decimals` is the
+// most that any of their shares needs room for.
+pub data Scale { track: Track, decimals: Int }
+
+pub fn scale_for(contrasts: [Contrast]) -> Scale {
+  decimals = contrasts.map(it => shares.of(it).decimals).max() else 0
+  Scale { track: shares.track_for(contrasts), decimals }
+}
+
+pub view ScaleNote(scale: Scale) {
+  if scale.track is :magnified {
+    <small class="muted scale">"The tracks end at {scale.track.end}%, not 100%."</small>
+  }
+}
+
+pub view PairedBars(
+  contrast: Contrast,
+  scale: Scale,
+  inside_label: Str,
+  says_if_empty: Bool = false,
+) {
+  (inside, outside) = wording.both_shares(contrast)
+
+  <div class="bars" style.--decimals="{scale.decimals}">
     <Bar
       label={inside_label}
       tally={contrast.inside}
+      share={inside}
+      track={scale.track}
       is_inside={true}
       says_if_empty={says_if_empty}
     />
-    <Bar label="The rest" tally={contrast.outside} is_inside={false} says_if_empty={says_if_empty}/>
+    <Bar
+      label="The rest"
+      tally={contrast.outside}
+      share={outside}
+      track={scale.track}
+      is_inside={false}
+      says_if_empty={says_if_empty}
+    />
   </div>
 }
 
-view Bar(label: Str, tally: Tally, is_inside: Bool, says_if_empty: Bool) {
+view Bar(label: Str, tally: Tally, share: Str, track: Track, is_inside: Bool, says_if_empty: Bool) {
+  filled = track.filled_by(tally)
+
   <div class="bar" class.inside={is_inside}>
     <span>{label}</span>
-    <div class="track"><div class="fill" style.width="{wording.percent(tally)}%"></div></div>
+    <div class="track">
+      <div class="fill" class.above-zero={filled > 0} style.width="{filled}%"></div>
+    </div>
     <b class="share">
-      if tally.calls == 0 { "–" } else { "{wording.percent(tally)}%" }
+      if tally.calls == 0 { "–" } else { {share} }
     </b>
     <small class="tally">
       if says_if_empty and tally.calls == 0 { "No calls" } else { {wording.hits_of_calls(tally)} }

@@ -3,7 +3,7 @@ import ../../share/catalog { Catalog }
 import ../../share/period { Period }
 import ../../src/findings { Evidence, Finding, Report }
 import ../../src/issues { KnownIssue }
-import ./bars { Conditions, PairedBars }
+import ./bars { Conditions, PairedBars, ScaleNote, scale_for }
 import ./wording
 
 pub view FindingCard(
@@ -19,6 +19,7 @@ pub view FindingCard(
     it => it.complaint_id == report.chosen.id and it.conditions == finding.conditions
   )
   live contrast = finding.contrast
+  live scale = scale_for([@contrast])
   live include_issues = report.set_aside.is_included
   live left_out = report.overall.calls - @contrast.inside.calls - @contrast.outside.calls
 
@@ -38,13 +39,15 @@ pub view FindingCard(
     }
     <PairedBars
       contrast={@contrast}
+      scale={@scale}
       inside_label={if finding.halves.is_empty() { "With it" } else { "With both" }}
     />
+    <ScaleNote scale={@scale}/>
     if not finding.halves.is_empty() {
       <ul class="halves">
         for i, half in finding.halves key i {
           <li>
-            "{wording.describe(catalog, half.condition)} alone has {wording.percent(half.alone.inside)}%, {wording.gap_in_points(half.alone)}"
+            "{wording.describe(catalog, half.condition)} alone has {wording.both_shares(half.alone).0}, {wording.gap_in_points(half.alone)}"
           </li>
         }
       </ul>

@@ -116,6 +116,7 @@ view Headline(catalog: Catalog, report: Report, active_issues: [KnownIssue]) {
 
   <div class="headline" class.found={report.headline is not none}>
     if report.headline is some(finding) {
+      (inside, outside) = wording.both_shares(finding.contrast)
       verb = if finding.evidence is :strong { "cluster" } else { "may cluster" }
       <h2>
         if finding.halves.is_empty() {
@@ -129,7 +130,7 @@ view Headline(catalog: Catalog, report: Report, active_issues: [KnownIssue]) {
         }
       </h2>
       <p>
-        "“{report.chosen.name}” is {wording.percent(finding.contrast.inside)}% of the calls from those homes, and {wording.percent(finding.contrast.outside)}% of the rest."
+        "“{report.chosen.name}” is {inside} of the calls from those homes, and {outside} of the rest."
       </p>
     } else {
       <h2>"Nothing sets these calls apart yet"</h2>
@@ -146,7 +147,7 @@ view Headline(catalog: Catalog, report: Report, active_issues: [KnownIssue]) {
       }
     }
     <small>
-      "In all, it's {wording.hits_of_calls(report.overall)} calls ({wording.percent(report.overall)}%)."
+      "In all, it's {wording.hits_of_calls(report.overall)} calls ({wording.share(report.overall)})."
     </small>
   </div>
 }

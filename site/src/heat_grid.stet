@@ -3,6 +3,7 @@ import fields
 import extra/data_table { Column }
 import ../../share/contrast { Tally, least_calls }
 import ../../src/crossing { Crossing }
+import ./shares { Track }
 import ./wording
 
 data Line { id: Int, name: Text }
@@ -51,7 +52,7 @@ view Square(name: Str, tally: Tally, is_chosen: Bool, on.click) {
   <button
     class="plain square"
     class.thin={tally.calls < least_calls}
-    style.--heat="{wording.percent(tally)}%"
+    style.--heat="{Track.whole.filled_by(tally)}%"
     aria-label="{name}: {wording.hits_of_calls(tally)}"
     aria-pressed={is_chosen}
     disabled={tally.calls == 0}
@@ -60,7 +61,7 @@ view Square(name: Str, tally: Tally, is_chosen: Bool, on.click) {
     if tally.calls == 0 {
       <small>"No calls"</small>
     } else {
-      <b>"{wording.percent(tally)}% "</b>
+      <b>"{wording.share(tally)} "</b>
       <small>{wording.hits_of_calls(tally)}</small>
     }
   </button>

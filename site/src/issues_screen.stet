@@ -9,7 +9,7 @@ import ../../src/account
 import ../../src/issues { KnownIssue }
 import ../../src/lists
 import ../../src/tracking { Figures, Tracked }
-import ./bars { Conditions, PairedBars }
+import ./bars { Conditions, PairedBars, ScaleNote, scale_for }
 import ./issue_dialogs { EditDialog }
 import ./layout { Shell }
 
@@ -111,13 +111,15 @@ view IssueMenu(issue: KnownIssue) {
 
 view IssueBars(issue: KnownIssue, figures: Figures) {
   label = if issue.conditions.size == 1 { "With it" } else { "With both" }
+  scale = scale_for([figures.before, figures.since])
 
   if issue.fixed_at is not none { <h4>"Before it was marked fixed"</h4> }
-  <PairedBars contrast={figures.before} inside_label={label} says_if_empty={true}/>
+  <PairedBars contrast={figures.before} scale={scale} inside_label={label} says_if_empty={true}/>
   if issue.fixed_at is not none {
     <h4>"Since"</h4>
-    <PairedBars contrast={figures.since} inside_label={label} says_if_empty={true}/>
+    <PairedBars contrast={figures.since} scale={scale} inside_label={label} says_if_empty={true}/>
   }
+  <ScaleNote scale={scale}/>
 }
 
 // The oldest week comes first.

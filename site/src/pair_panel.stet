@@ -3,7 +3,7 @@ import ../../share/catalog { Catalog }
 import ../../share/contrast { Condition, Contrast, Pair, least_calls }
 import ../../share/period { Period }
 import ../../src/crossing { Cell }
-import ./bars { Conditions, PairedBars }
+import ./bars { Conditions, PairedBars, Scale, ScaleNote, scale_for }
 import ./finding_card { EvidenceBadge }
 import ./wording
 
@@ -17,19 +17,27 @@ pub view PairPanel(
   pair = cell.pair
   both = [pair.first.condition, pair.second.condition]
   hits = pair.together.inside.hits
+  scale = scale_for([pair.together, pair.first.alone, pair.second.alone])
 
   <div class="card stack">
     <p class="verdict" role="status">
       {explain(catalog, pair)}
       if pair.verdict() is :listed { " " <EvidenceBadge evidence={cell.evidence}/> }
     </p>
-    <Comparison catalog={catalog} conditions={both} contrast={pair.together}/>
-    <Comparison catalog={catalog} conditions={[pair.first.condition]} contrast={pair.first.alone}/>
+    <Comparison catalog={catalog} conditions={both} contrast={pair.together} scale={scale}/>
+    <Comparison
+      catalog={catalog}
+      conditions={[pair.first.condition]}
+      contrast={pair.first.alone}
+      scale={scale}
+    />
     <Comparison
       catalog={catalog}
       conditions={[pair.second.condition]}
       contrast={pair.second.alone}
+      scale={scale}
     />
+    <ScaleNote scale={scale}/>
     if hits > 0 {
       <a href={wording.calls_link(complaint_id, both, period, include_issues)}>
         "See the {hits.with_noun("call", "calls")} with both"
@@ -38,7 +46,7 @@ pub view PairPanel(
   </div>
 }
 
-view Comparison(catalog: Catalog, conditions: [Condition], contrast: Contrast) {
+view Comparison(catalog: Catalog, conditions: [Condition], contrast: Contrast, scale: Scale) {
   <div class="stack comparison">
     <div class="row">
       <Conditions catalog={catalog} conditions={conditions}/>
@@ -46,6 +54,7 @@ view Comparison(catalog: Catalog, conditions: [Condition], contrast: Contrast) {
     </div>
     <PairedBars
       contrast={contrast}
+      scale={scale}
       inside_label={if conditions.size == 1 { "With it" } else { "With both" }}
     />
   </div>
@@ -62,7 +71,7 @@ fn explain(catalog: Catalog, pair: Pair) -> Text {
         return "Not listed, since it doesn't beat “{name}” alone."
       }
 
-      "Not listed. On the calls where both traits are known, it doesn't beat “{name}” alone, which has {wording.percent(half.on_same_calls.inside)}% and {wording.gap_in_points(half.on_same_calls)} there."
+      "Not listed. On the calls where both traits are known, it doesn't beat “{name}” alone, which has {wording.both_shares(half.on_same_calls).0} and {wording.gap_in_points(half.on_same_calls)} there."
     }
   }
 }

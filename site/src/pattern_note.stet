@@ -39,10 +39,11 @@ pub view PatternNote(catalog: Catalog, number: Int) {
 
   if @found is some(pattern) {
     finding = pattern.finding
+    (inside, outside) = wording.both_shares(finding.contrast)
     <div class="card stack pattern">
       <h2>"It fits a known pattern"</h2>
       <p>
-        "With {wording.describe_all(catalog, finding.conditions)}, “{catalog.name_of(pattern.complaint_id)}” is {wording.percent(finding.contrast.inside)}% of calls, against {wording.percent(finding.contrast.outside)}% elsewhere."
+        "With {wording.describe_all(catalog, finding.conditions)}, “{catalog.name_of(pattern.complaint_id)}” is {inside} of calls, against {outside} elsewhere."
       </p>
       <SampleNotice count={pattern.sample_count}/>
       <a href="/?complaint={pattern.complaint_id}">"See the findings"</a>

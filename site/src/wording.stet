@@ -2,24 +2,32 @@
 import ../../share/catalog { Catalog, set_aside_filter, trait_filter }
 import ../../share/contrast { Condition, Contrast, Tally }
 import ../../share/period { Period }
+import ./shares { Decimals }
 
-// Rounds to the nearest whole number, and a half up.
-pub fn percent(tally: Tally) -> Int {
-  claim if tally.calls > 0 and tally.hits >= 0 {
-    -tally.calls < 2 * (result * tally.calls - 100 * tally.hits) <= tally.calls
-  }
-
-  if tally.calls <= 0 { 0 } else { (tally.hits * 200 + tally.calls) / (tally.calls * 2) }
+// A comparison's share inside, and its share outside.
+pub fn both_shares(contrast: Contrast) -> (Text, Text) {
+  shown = shares.of(contrast)
+  ("{number(shown.inside, shown.decimals)}%", "{number(shown.outside, shown.decimals)}%")
 }
 
-expect percent(Tally { calls: 8, hits: 1 }) == 13 and percent(Tally { calls: 3, hits: 1 }) == 33
+// Only for a share that isn't being compared with another.
+pub fn share(tally: Tally) -> Text { both_shares(Contrast { inside: tally, outside: Tally {} }).0 }
 
 // This subtracts the rounded shares, so that it agrees with the bars beside it.
 pub fn gap_in_points(contrast: Contrast) -> Text {
   if contrast.outside.calls == 0 { return "no gap" }
-  points = percent(contrast.inside) - percent(contrast.outside)
-  sign = if points < 0 { "−" } else { "+" }
-  "{sign}{points.abs().with_noun("point", "points")}"
+  shown = shares.of(contrast)
+  sign = if shown.inside < shown.outside { "−" } else { "+" }
+  points = number((shown.inside - shown.outside).abs(), shown.decimals)
+  "{sign}{points} {if points == "1" { "point" } else { "points" }}"
+}
+
+// Writes no trailing zeros.
+fn number(steps: Int, decimals: Decimals) -> Text {
+  if decimals == 0 { return "{steps}" }
+  if steps % 10 == 0 { return number(steps / 10, decimals - 1) }
+  per_point = shares.steps_per_point(decimals)
+  "{steps / per_point}.{(steps % per_point).zero_pad(decimals)}"
 }
 
 pub fn hits_of_calls(tally: Tally) -> Text {
