@@ -3,6 +3,7 @@ import server/scenarios { day, move_clock, wait }
 import ./account { joined, signed_in }
 import ./desk { log }
 import ./findings
+import ./lists { entry_named }
 import ./main { play }
 
 with scenarios, test_tabs
@@ -19,6 +20,28 @@ test "the findings name each planted cause, and invent none" {
     })
 
     expect causes == ["4.2 + No C-wire", "Mesh", "Heat pump + Homeowner", "", "", ""]
+  })
+}
+
+test "a finding that's only worth watching keeps its card, but isn't the headline" {
+  play(() => {
+    lead = signed_in("lead")
+    lead.send(Server.samples.set_up(true))
+    tab = lead.open_tab("/")
+    headings = ["Restarts", "Wi-Fi drops", "Short cycling", "Blank screen", "No heat"].map(name => {
+      tab.visit("/?complaint={entry_named(lead, name).id}")
+      tab.texts(css(".headline h2")).join("")
+    })
+
+    expect headings == [
+      "These calls cluster where Software: 4.2 meets Wiring: No C-wire",
+      "These calls cluster under Router: Mesh",
+      "These calls cluster where Furnace: Heat pump meets Installer: Homeowner",
+      "Nothing sets these calls apart yet",
+      "Nothing sets these calls apart yet",
+    ]
+    expect tab.texts(css("#singles article:nth-of-type(1) :is(h3, .badge, .tally)"))
+      == ["Router Standard", "Worth watching", "59 of 329", "13 of 173"]
   })
 }
 
