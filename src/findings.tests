@@ -1,5 +1,6 @@
 import random
 import test_tabs { BrowserTab, css, role }
+import server/backend { fake_user }
 import server/scenarios { TestClient, day, move_clock, wait }
 import ./account { joined, signed_in }
 import ./call_search { numbers }
@@ -156,4 +157,30 @@ test "on pure noise, at most one desk in 20 is shown strong evidence" {
   }
 
   expect misled <= 10
+}
+
+test "on wholly random calls with many traits, hardly any complaint has a headline" {
+  set_time_limit(3m)
+  var rng = random.new(0), headlines = 0
+  for _ in 0..3 {
+    var db = state.empty()
+    complaints = List.filled_by(6, i => lists.add_entry(edit db, :complaints, "Complaint {i}"))
+    traits = List.filled_by(10, i => {
+      id = lists.add_entry(edit db, :traits, "Trait {i}")
+      (id, List.filled_by(6, j => lists.add_entry(edit db, :values_of(id), "Value {j}")))
+    })
+
+    for _ in 0..3_000 {
+      setup = Map.of(traits, ((id, values)) => (id, values[rng.below(6)]))
+      complaint_id = complaints[rng.below(6)]
+      _ = db.add_call(Call { agent_id: "ann", logged_at: Moment.epoch(), complaint_id, setup })
+    }
+
+    headlines += complaints.count(id => {
+      report(fake_user("ann"), db, Moment.epoch(), id, :ever)?.headline is not none
+    })
+  }
+
+  // "Strong" still lets luck through for up to one complaint in 20.
+  expect headlines <= 1
 }

@@ -103,9 +103,9 @@ spec fn is_in_order(listed: [Finding]) -> Bool {
 }
 
 spec fn is_headline(headline: Finding?, listed: [Finding]) -> Bool {
-  first = headline else return every found in listed { found.evidence is :weak }
+  first = headline else return every found in listed { found.evidence is not :strong }
   listed.has(first)
-    and first.evidence is not :weak
+    and first.evidence is :strong
     and every found in listed { not is_stronger(found, first) }
 }
 
