@@ -47,7 +47,7 @@ What's shown:
 - To beat a trait, a pair needs a higher share and a wider gap than that value has, both over all the calls where its trait is known and over just those where both traits are. A tie doesn't count.
 - "The rest" of a pair is every other call where both traits are known, including those with just one of the two values.
 - Only a raised share is listed, and a single value needs five calls on each side, as a pair does.
-- Findings are ordered by their evidence, then by their gap, and then by when their values were added. The headline is the first of them all, whether it's a pair or a single value, unless that could be chance.
+- Findings are ordered by their evidence, then by their gap, and then by when their values were added. The headline is the first of them all, whether it's a pair or a single value, but only if it has strong evidence. Otherwise the panel says "Nothing sets these calls apart yet".
 - A comparison's two shares get the fewest decimals, from none to four, at which unequal shares read differently, and neither reads as 0% unless it's exactly that. If four aren't enough, they get four. A share that stands alone, as in a square or beside a side with no calls, only avoids a false 0%. Halves round up, and trailing zeros are dropped.
 - A gap is shown as the difference of the two shares shown. Each comparison is rounded by itself, so a pair can seem to tie with a trait that it just beats, or even to trail it.
 - If every bar of a card or panel is under 2%, before rounding, its tracks end at 2% instead of 100%, and it says so. An issue's bars before and since its fix count together, and a side with no calls doesn't count. A share above zero always draws some of its bar.

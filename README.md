@@ -53,7 +53,7 @@ Of the findings, Compare's grid and a call's known pattern (src/findings_spec.st
 - The counts on both sides of a comparison are right, and a call whose trait is unknown is on neither.
 - A value is listed exactly when each side has at least five calls, and the complaint's share is higher with the value than without. A pair needs the same, and also a higher share and a wider gap between its bars than each of its values alone.
 - Two values are never listed as a pair unless each has also been seen without the other.
-- Findings are ordered by their rating, such as "Strong evidence", and then by their gap. The headline is the strongest, and is missing only if they could all be chance.
+- Findings are ordered by their rating, such as "Strong evidence", and then by their gap. The headline is the strongest, and there is one exactly when some finding has strong evidence.
 - A call's pattern is the strongest finding with strong evidence that it fits, and is missing only if it fits none. Half of a strong pair doesn't count.
 - The grid has figures for just those pairs that some call has, and says how many calls it leaves out.
 - Every listed complaint gets its findings, and a grid too if there are two traits to compare.
@@ -88,6 +88,7 @@ Of notes (src/privacy.stet):
 
 ## What's only tested
 - The ratings, and the number of comparisons. A rating is from Fisher's exact test, and "strong" allows for that number. They're compared with an exact count, on drawn tables of up to 125 calls, and on one desk of 20,000.
+- That luck seldom gets a headline. It still may, for up to one complaint in 20.
 - That nothing is listed twice, the order of ties, and which complaints and traits are offered or chosen by default. src/drawn_desks.tests compares whole reports, grids and patterns with a slow model, with issues and without.
 - The order of the Known issues screen, which card or panel names an issue, and that advice takes a pattern's place.
 - That a valid change is accepted.

@@ -295,7 +295,8 @@ fn Desk.report(self, chosen: Choice, period: Period, include_issues: Bool = fals
     sample_count: study.calls.count(it => it.agent_id is none),
     set_aside: study.set_aside,
     comparison_count: study.comparison_count(),
-    headline: in_order((pairs + singles).filter(it => it.evidence is :strong)).first_where(_ => true),
+    headline: in_order((pairs + singles).filter(it => it.evidence is :strong))
+      .first_where(_ => true),
     pairs,
     singles,
   }

@@ -26,8 +26,8 @@ pub data Finding {
 
 pub data ComplaintCount { complaint: Choice, calls: Int }
 
-// The lists have the strongest first. `headline` is the strongest of all, unless that could be
-// luck. `sample_count` is how many of the calls that it counts are made up.
+// The lists have the strongest first. `headline` is the strongest of all, if its evidence is
+// strong. `sample_count` is how many of the calls that it counts are made up.
 pub data Report {
   complaints: List<ComplaintCount>,
   chosen: Choice,
@@ -108,7 +108,7 @@ export query report(
 fn headline_of(found: [Finding]) -> Finding? {
   claim is_headline(result, found)
 
-  strongest_first(found).first_where(it => it.evidence != :weak)
+  strongest_first(found).first_where(it => it.evidence is :strong)
 }
 
 pub data Pattern { complaint_id: Int, finding: Finding, sample_count: Int }

@@ -98,7 +98,8 @@ test "a period counts only its own calls, and so does its link" {
     log_group(lead, ["4.2"], 1, 6)
     wait(3s)
     expect tab.texts(css(".tally")) == ["5 of 5", "1 of 7"]
-    expect headline(tab).starts_with("These calls may cluster under Version: 4.1")
+    expect tab.texts(css(".finding :is(h3, .badge)")) == ["Version 4.1", "Worth watching"]
+    expect headline(tab).starts_with("Nothing sets these calls apart yet")
     tab.click("See the 5 calls")
     expect numbers(tab).size == 5
   })

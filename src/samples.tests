@@ -15,7 +15,6 @@ test "the findings name each planted cause, and invent none" {
     catalog = lead.send(Server.lists.all())
     causes = catalog.complaints.map(complaint => {
       headline = lead.send(Server.findings.report(complaint.id, :ever))?.headline else return ""
-      if headline.evidence != :strong { return "" }
       headline.conditions.map(it => catalog.name_of(it.value_id)).join(" + ")
     })
 

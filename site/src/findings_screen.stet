@@ -117,12 +117,11 @@ view Headline(catalog: Catalog, report: Report, active_issues: [KnownIssue]) {
   <div class="headline" class.found={report.headline is not none}>
     if report.headline is some(finding) {
       (inside, outside) = wording.both_shares(finding.contrast)
-      verb = if finding.evidence is :strong { "cluster" } else { "may cluster" }
       <h2>
         if finding.halves.is_empty() {
-          "These calls {verb} under "
+          "These calls cluster under "
         } else {
-          "These calls {verb} where "
+          "These calls cluster where "
         }
         for i, condition in finding.conditions key i {
           if i > 0 { " meets " }
