@@ -1,4 +1,4 @@
-// When two names can't be told apart on a screen.
+// When two names can't be told apart on a screen, and which characters a name may not have.
 import unicode
 
 // Two names have the same key if they differ only in their capitals, in their spacing, or in
@@ -22,4 +22,33 @@ test key {
   "Zoe\u{308}"             => "zoë"
   "AnnLee"                 => "annlee"
   "\u{a0}\u{200b}"         => ""
+}
+
+// A kind of character by which a name could be drawn as another, whatever its key.
+pub table Flaw | description: Str {
+  control      | "a line break, a tab or another control character"
+  direction    | "a character that changes the text's direction"
+  blank        | "a symbol that's drawn blank"
+}
+
+// Line breaks and tabs at either end are only spacing.
+pub fn flaw(name: Str) -> Flaw? {
+  for c in unicode.trim(name).chars {
+    if flaw_of(c) is some(found) { return found }
+  }
+
+  none
+}
+
+// Joiners and variation selectors are allowed, since ordinary names need them, and `key` drops
+// them.
+table flaw_of(c: Char) -> Flaw? {
+  '\u{0}'..='\u{1f}' or '\u{7f}'..='\u{9f}' or '\u{2028}' or '\u{2029}' => :control
+  '\u{fff9}'..='\u{fffb}' or '\u{13430}'..='\u{1343f}' => :control  // for annotations and hieroglyphs
+  '\u{61c}' or '\u{200e}' or '\u{200f}'   => :direction
+  '\u{202a}'..='\u{202e}' or '\u{2066}'..='\u{2069}' => :direction
+  '\u{2800}' or '\u{fffc}' or '\u{1d159}' => :blank  // in Braille, for an object, and in music
+  '\u{115f}' or '\u{1160}' or '\u{3164}' or '\u{ffa0}' => :blank  // Hangul's fillers
+  '\u{303f}' or '\u{13441}' or '\u{13442}' or '\u{16fe4}' => :blank  // other scripts' fillers
+  else                                    => none
 }

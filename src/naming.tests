@@ -58,3 +58,28 @@ test "an ordinary name is accepted, in any alphabet" with scenarios {
   name: EntryName = each("Zoë O’Neil-Smith", "李明", "24 V ±10%", "علی\u{200c}رضا", "Pasted\r\n")
   play(() => { expect refusal(way, name) is none })
 }
+
+test "every control, line break and change of direction that Unicode lists is a flaw" {
+  (property, due) = each(
+    ("Cc", Flaw.control),
+    ("Zl", Flaw.control),
+    ("Zp", Flaw.control),
+    ("Bidi_Control", Flaw.direction),
+  )
+  ranges = unicode.property_ranges(property) else panic("Unicode has that property")
+  for range in ranges.chunks(2) {
+    for code in range[0]..=range[1] { expect flaw("A{Char(code)}nn") == due }
+  }
+}
+
+test "no letter, mark, digit or symbol of any alphabet is a flaw, unless it's drawn blank" {
+  var blanks = List<Int>()
+  for code in 0..0x110000 {
+    c = Char.of(code) else continue
+    found = flaw_of(c) else continue
+    if found is :blank { blanks.push(code) } else { expect not unicode.is_printable(c) }
+  }
+
+  expect blanks
+    == [0x115f, 0x1160, 0x2800, 0x303f, 0x3164, 0xffa0, 0xfffc, 0x13441, 0x13442, 0x16fe4, 0x1d159]
+}

@@ -16,6 +16,17 @@ pub fn gives_only_own_names(before: State, after: State) -> Bool {
   })
 }
 
+// A name that's already saved may stay as it is.
+pub fn gives_only_flawless_names(before: State, after: State) -> Bool {
+  after.names.all_new_values(before.names, name => name, name => naming.flaw(name) is none)
+    and after.entries.all_new_values(
+      before.entries,
+      it => it.name,
+      name => naming.flaw(name) is none,
+    )
+    and after.issues.all_new_values(before.issues, it => it.name, name => naming.flaw(name) is none)
+}
+
 // This looks at every row, since dismissing a lead needn't change any.
 pub fn has_only_invitations_of_leads(db: State, member: fn(Str) -> Member?) -> Bool {
   db.inviters.all().to_list().all(((id, inviter_id)) => {

@@ -257,6 +257,12 @@ pub State is saved_state.Stored {
     )
     proved require kept_distinct
 
+    kept_flawless = tx.keeps_rule(
+      "no new name has a control character, a change of direction or a blank symbol",
+      rules.gives_only_flawless_names(before, after),
+    )
+    proved require kept_flawless
+
     // The prover knows nothing of the accounts, so this is only checked.
     tx.guard_rule(
       "an invitation waits only while its sender is a lead",

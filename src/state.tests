@@ -55,6 +55,18 @@ test "nobody is given a name that reads as someone else's, or as the sample's, o
   }
 }
 
+test "no person, entry or issue is given a name that could be drawn as another" {
+  rank = Role.lead.rank()
+  name: EntryName = each("Hum", "Hum\u{2800}", "\u{202e}muH", "H\num")
+  expect is_allowed("lee", rank, db => db.names.put("bo", name)) == (name == "Hum")
+  expect is_allowed("lee", rank, db => db.entries.put(each(1, 2), Entry {
+    list: :complaints,
+    name,
+  })) == (name == "Hum")
+
+  expect may_save("a", Issue { ..power_dip(), name }) == (name == "Hum")
+}
+
 test "an invitation waits only while its sender is a lead who isn't disabled" {
   expect not is_allowed("lee", Role.lead.rank(), db => db.inviters.put("flo", "nobody"))
 
