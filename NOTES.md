@@ -27,6 +27,7 @@ What's saved:
 - No two entries in one list have the same name, whatever their capitals, spacing or invisible characters.
 - Nobody is given a name that reads as someone else's, or as "Sample", whatever its capitals and spacing.
 - No value is called "Unknown".
+- No person, entry or issue is given a name that has a line break, a tab or another control character inside, a character that changes the text's direction, or a symbol that's drawn blank. The refusal says which. A name that's already saved keeps working, and can be saved again unchanged.
 - A call is dated when it's logged, and can't be backdated. Only sample calls are spread over the past.
 - A deleted call's number is never used again.
 - An issue keeps its complaint and its one or two values for good, and no two issues have the same ones, even if one is fixed.
@@ -74,7 +75,6 @@ What's shown:
 - Reopening an issue forgets when it was fixed, so marking it again starts "since" afresh.
 - A finding can be recorded from a card that has gone stale, even if it's no longer listed.
 - There may be several leads, and any of them can demote or disable another. That withdraws each unaccepted invitation that the other was the last to send, for either role, and enabling or promoting them brings none back. People who have joined stay.
-- People choose their own names, so a lookalike letter can imitate a colleague's.
 - A deleted note can't be read in the app, but the server's log of changes and its backups keep it for a time.
 - With every complaint retired, the first screen shows a new desk's welcome, and the old findings are reached by their addresses.
 - With ten traits, the findings stop between 400,000 and 500,000 calls in the period, or at about 330,000 if every trait is known on every call. Calls that are set aside count toward that. Known issues still opens on a larger desk.

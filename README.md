@@ -15,6 +15,12 @@ Thermostat support agents log the setup behind every call, and the app finds the
 - A cell that could run as a formula has a ' in front, which Excel shows. Nothing else is altered.
 - That only protects a spreadsheet that splits the file at its commas. Where Excel splits at semicolons, as in much of Europe, import the file and choose the comma. Otherwise part of a note could become a cell of its own, and run.
 
+## Names
+A new name, for a person, an entry or an issue, is refused if it has a line break or other control character inside, a character that changes the text's direction, or a symbol that's drawn blank, such as U+2800. Ordinary names in any alphabet are accepted, with their joiners. Two names can still look the same:
+- **Lookalike letters aren't matched,** so "Аnn" with a Cyrillic А is accepted beside "Ann", as is "l" for "I". People choose their own names, so one can imitate a colleague's. A lead sees each person's address under People.
+- The blank symbols are a list, in src/naming.stet. A font may draw some other character as nothing, or several as the same box.
+- Names that were saved before this rule stay as they are, and "4.2" counts as different from a saved "4.2" with a blank after it. A lead can rename or retire such an entry, and rename an issue. Someone who has joined has to change their own name.
+
 ## Starting it
 
     ADMIN_EMAIL=you@example.com ADMIN_PASSWORD=a-long-password stet run --watch
@@ -36,7 +42,8 @@ Of every change that the server can make (src/state.stet):
 - Only a lead can record, change or delete an issue. No change touches both an issue and a call or a note, so removing the sample leaves the issues.
 - An issue keeps its complaint and its values, and no two issues have the same ones.
 - Only a lead can set someone else's name.
-- No person is given a name that matches another's or "Sample", no issue one that matches another issue's, and no value one that matches "Unknown". Which names match is only tested. Two can still look the same, by a lookalike letter or by certain characters that can't be seen (REVIEWS.md).
+- No person is given a name that matches another's or "Sample", no issue one that matches another issue's, and no value one that matches "Unknown". Which names match is only tested, and two can still look the same (Names, above).
+- No person, entry or issue is given a name with one of the refused characters. Which characters those are is only tested.
 
 Those rules are also checked on every save. Data from another build, as in a backup, gets fewer checks when the server starts: that the answers of calls and issues are on their lists, that each note belongs to its call's author, and that no call's number can be given out again.
 
@@ -91,7 +98,7 @@ Of notes (src/privacy.stet):
 - That luck seldom gets a headline. It still may, for up to one complaint in 20.
 - That nothing is listed twice, the order of ties, and which complaints and traits are offered or chosen by default. src/drawn_desks.tests compares whole reports, grids and patterns with a slow model, with issues and without.
 - The order of the Known issues screen, which card or panel names an issue, and that advice takes a pattern's place.
-- That a valid change is accepted.
+- That a valid change is accepted, and that a desk from an earlier release opens and keeps its names working.
 - That the table of calls filters, sorts and searches rightly, has the calls that a finding counts, and says how many are set aside.
 - That a download reads back as CSV with the right cells, in the order of the table's pages, and that the button saves it. No test opens it in a real spreadsheet.
 - That a list's names are unique, and that the sample only loads while the lists are empty.

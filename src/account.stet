@@ -1,6 +1,7 @@
 // Signing in, and a user's own account.
 import calls { Edit }
 import server/backend { Password, Session, User }
+import ./naming
 import ./roles
 import ./state { Call, database, State }
 
@@ -28,6 +29,7 @@ export mutation rename(user: User, edit db: State, name: Edit<UserName>) -> User
 
 // A call shows only its author's name, so no two people may share one.
 pub fn set_name(edit db: State, user_id: Str, name: UserName) {
+  naming.check(name, db.names.get(user_id))
   if not db.is_own_name(user_id, name) {
     fail calls.invalid("That name couldn't be told from another on a call. Please add to it.")
   }

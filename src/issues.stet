@@ -200,6 +200,7 @@ export mutation delete(lead: Staff, edit db: State, seen: Seen<KnownIssue>) {
 // Returns the name as it's to be saved, unless the issue `id` can't have it.
 fn free_name(db: State, id: Str, typed: Str) -> EntryName {
   name = lists.trimmed_name(typed)
+  naming.check(name, db.issues.get(id)?.name)
   key = naming.key(name)
   if db.issues.all()
         .to_list()

@@ -118,6 +118,7 @@ fn free_name(db: State, list: ListId, id: Int, typed: Str) -> EntryName {
   claim if succeeds and list is :values_of(_) { naming.key(result) != "unknown" }
 
   name = trimmed_name(typed)
+  naming.check(name, db.entries.get(id)?.name)
   key = naming.key(name)
 
   // Such a value would be compared like any other, and so bring back the calls that are left out.

@@ -134,7 +134,14 @@ test "however names are typed, a list takes just those that read as new" (seed: 
   list = ListId.values_of(add_entry(edit db, :traits, "Wiring"))
   for _ in 0..6 {
     name = names[rng.below(names.size)]
-    typed = disguised(name, edit rng)
+    var typed = disguised(name, edit rng)
+
+    // A tab inside, or a mark of direction, is refused even in a new name.
+    if typed.has('\t') or typed.contains("\u{200e}") {
+      expect add_entry(edit db, list, typed) fails _
+      typed = typed.replace("\t", " ").replace("\u{200e}", "")
+    }
+
     if taken.add(name) {
       expect add_entry(edit db, list, typed) succeeds
     } else {

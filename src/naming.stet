@@ -1,4 +1,5 @@
 // When two names can't be told apart on a screen, and which characters a name may not have.
+import calls
 import unicode
 
 // Two names have the same key if they differ only in their capitals, in their spacing, or in
@@ -29,6 +30,18 @@ pub table Flaw | description: Str {
   control      | "a line break, a tab or another control character"
   direction    | "a character that changes the text's direction"
   blank        | "a symbol that's drawn blank"
+}
+
+// Refuses a name that has a flaw, unless it's the one that's already saved. Otherwise an issue with
+// such a name couldn't be given new advice, nor a person be invited again.
+pub fn check(name: Str, saved: Text?) {
+  claim succeeds == (saved == name or flaw(name) is none)
+
+  if saved != name and flaw(name) is some(found) {
+    fail calls.invalid(
+      "A name can't have {found.description}, since it could then be mistaken for another."
+    )
+  }
 }
 
 // Line breaks and tabs at either end are only spacing.

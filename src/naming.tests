@@ -1,4 +1,5 @@
 import calls { Edit }
+import test_tabs
 import server/scenarios { TestClient }
 import ../share/catalog { EntryName }
 import ./account { joined }
@@ -50,6 +51,17 @@ test "a name that could be drawn as another is refused, with the reason" with sc
 
   play(() => {
     expect refusal(way, EntryName(name))?.contains(reason) == true
+  })
+}
+
+test "a form shows why its name was refused" with scenarios, test_tabs {
+  play(() => {
+    tab = joined("bo").open_tab("/account")
+    tab.type("Your name", "Ann\u{2800}")
+    tab.click("Change name")
+    expect tab.is_visible(
+      "A name can't have a symbol that's drawn blank, since it could then be mistaken for another."
+    )
   })
 }
 

@@ -9,6 +9,7 @@ import server/password_reset
 import ./account
 import ./account { UserName }
 import ./account_mail
+import ./naming
 import ./roles
 import ./roles { Role }
 import ./state { database, State }
@@ -29,7 +30,7 @@ pub fn add_first_lead() {
 
 // This can't fail, since it's the way back in when no lead can sign in.
 fn name_for_lead(db: State, id: Str) -> UserName {
-  claim db.is_own_name(id, result)
+  claim db.is_own_name(id, result) and naming.flaw(result) is none
 
   var name: UserName = "Support lead", number = 1
   while not db.is_own_name(id, name) {
@@ -37,6 +38,7 @@ fn name_for_lead(db: State, id: Str) -> UserName {
     name = UserName.of("Support lead {number}") else panic("it's short")
   }
 
+  if naming.flaw(name) is not none { panic("it has only letters, spaces and digits") }
   name
 }
 

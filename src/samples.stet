@@ -108,7 +108,7 @@ spec fn is_sample(db: State, number: Int) -> Bool {
 
 // Returns each entry's id, by its name.
 fn add_usual_lists(edit db: State) -> Map<Text, Int> {
-  claim adds_no_unknown(old db, db)
+  claim adds_only_fit_names(old db, db)
 
   var ids = Map<Text, Int>()
   for name in usual_complaints { ids[name] = lists.add_entry(edit db, :complaints, name) }
@@ -124,11 +124,12 @@ fn add_usual_lists(edit db: State) -> Map<Text, Int> {
   ids
 }
 
-spec fn adds_no_unknown(before: State, after: State) -> Bool {
+spec fn adds_only_fit_names(before: State, after: State) -> Bool {
   every id: Int {
     identical(after.entries.row(id), before.entries.row(id))
       or (before.entries.row(id) is none
         and after.entries.row(id) is some(entry)
+        and naming.flaw(entry.name) is none
         and (entry.list is not :values_of(_) or naming.key(entry.name) != "unknown"))
   }
 }
