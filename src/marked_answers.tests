@@ -1,8 +1,10 @@
 // Each trait on a call's form has exactly one answer marked, which is the one that would be saved.
-import test_tabs { BrowserTab, css }
-import server/scenarios { wait }
+import random
+import test_tabs { BrowserTab, css, role }
+import server/scenarios { TestClient, wait }
 import ./account { signed_in }
-import ./call_log
+import ./call_log { Details }
+import ./call_search
 import ./desk { add_lists, details, log }
 import ./main { play }
 import ./samples
@@ -50,5 +52,64 @@ test "taking the other device's correction marks its answer" {
     for step in ["Save changes", "Use theirs"] { desktop.click(step) }
     expect marked(desktop)
       == ["Restarts", "Unknown", if theirs == "4.2" { "4.2" } else { "Unknown" }]
+  })
+}
+
+const answers: [Str] = [
+  "Restarts", "No heat", "Wiring unknown", "C wire", "Two wires", "Version unknown", "4.1", "4.2",
+]
+
+const buttons: [Str] = [
+  "Log this call", "Save changes", "Clear", "Continue here", "Discard", "Use theirs", "Keep mine",
+]
+
+fn newest_call(lead: TestClient) -> (Int, Details) {
+  number = lead.send(Server.call_search.my_latest())[0].number
+  (number, lead.send(Server.call_log.one(number)).details)
+}
+
+fn press_any_button(tab: BrowserTab, edit rng: random.Rng) {
+  offered = buttons.filter(it => tab.count(css("button", text: it)) == 1)
+  tab.click(offered[rng.below(offered.size)])
+  if tab.is_visible("Discard them all") { tab.click("Discard them all") }
+}
+
+test "whatever is done in three tabs, each trait has one answer marked, and that's what's saved" {
+  set_time_limit(5m)
+  (address, seed) = (each("/log", "/calls/1"), each(0..8))
+  play(() => {
+    lead = add_lists()
+    log(lead, 1, "Restarts", ["4.1"])
+    tabs = [
+      lead.open_tab(address),
+      lead.open_tab(address),
+      lead.open_tab(address, browser: "phone"),
+    ]
+    var rng = random.new(seed)
+    for _ in 0..60 {
+      tab = tabs[rng.below(tabs.size)]
+      (shown, before) = (marked(tab), newest_call(lead))
+      match rng.below(8) {
+        0 => tab.reload()
+        1 => {
+          tab.click("Calls")
+          tab.back()
+        }
+        2..=4 => press_any_button(tab, edit rng)
+        else => tab.click(role(:radio, answers[rng.below(answers.size)]))
+      }
+
+      wait(3s)
+      after = newest_call(lead)
+      if after != before {
+        expect after.1 == details(lead, shown[0], shown.map(it => it[..]))
+      }
+
+      for open in tabs {
+        for name in ["Wiring", "Version"] {
+          expect open.count(css("[aria-label={name}] label:has(:checked)")) == 1
+        }
+      }
+    }
   })
 }
