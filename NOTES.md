@@ -58,6 +58,7 @@ What's shown:
 - A call fits a known pattern if it matches a finding that has strong evidence over all time. Half of a strong pair doesn't count.
 - A call that fits open issues shows their names and advice, oldest first, in place of a known pattern, both when it's logged and on its own screen. A call that's set aside but fits no open issue can still fit a pattern of the other calls.
 - What's entered for a call stays in that browser until it's saved or discarded, or the agent signs out. That includes its note.
+- On a call's form, each trait always has exactly one answer marked, the one that would be saved.
 - A trait that's added while an agent is filling in a call appears on their next one.
 - A warning about made-up calls counts just those in the figures beside it. A period that has none has no warning, and no button to remove them.
 - The usual lists and the sample can only be loaded while the lists are empty. Removing the sample leaves the lists, the issues and the team's own calls.

@@ -104,7 +104,7 @@ Of notes (src/privacy.stet):
 - That a list's names are unique, and that the sample only loads while the lists are empty.
 - That no reply gives away an email address, that visitors are refused, and all about accounts.
 - That a lead's invitations go when they're disabled or demoted. src/invitations.tests compares drawn histories with a model, and every save checks that no invitation is left whose recorded sender isn't an enabled lead.
-- The rest of the page, including the switch and its links, stale screens, lost replies, restarts, and that an interrupted call is kept.
+- The rest of the page, including the switch and its links, stale screens, lost replies, restarts, that an interrupted call is kept, and that a form marks just the answers that it would save.
 
 The findings are worked out afresh each time. With 20,000 calls and ten traits that took 0.2 seconds (test/busy_desk.py). The time grows with the calls, and with the square of the number of traits. A request may hold 256 MB, which with ten traits is enough for a period of about 300,000 calls. Past that, a search and then the findings are refused, and only a shorter period works, as in /?period=quarter. Issues add nothing to what's held for each call. At 320,000 calls, 90 issues added half a second to a grid or a report, and their own screen took 1.6 seconds.
 

@@ -55,6 +55,17 @@ test "taking the other device's correction marks its answer" {
   })
 }
 
+test "the arrow keys go round one trait's answers, including Unknown" {
+  play(() => {
+    tab = add_lists().open_tab("/log")
+    tab.click("Two wires")
+    tab.press("right")
+    expect marked(tab) == ["Unknown", "Unknown"] and tab.is_focused("Wiring unknown")
+    tab.press("right")
+    expect marked(tab) == ["C wire", "Unknown"]
+  })
+}
+
 const answers: [Str] = [
   "Restarts", "No heat", "Wiring unknown", "C wire", "Two wires", "Version unknown", "4.1", "4.2",
 ]

@@ -47,10 +47,13 @@ view TraitField(listed: Trait, kept_ids: [Int?], edit value_id: Draft<Int?>) {
       if listed.is_retired { " (retired)" }
     </span>
     <div class="options">
+      // A draft can't tie a radio button to none, and a named one that isn't tied takes `checked`
+      // as only its default. `form-value` makes it a control of our own, which keeps following.
       <label class="unknown">
         <input
           type="radio"
           name="trait-{listed.id}"
+          form-value=""
           checked={@value_id.value() is none}
           on.change={@value_id.set(none)}
           aria-label="{listed.name} unknown"
