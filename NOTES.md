@@ -5,8 +5,7 @@ A *trait* is something to ask about an installation, such as its wiring. A *valu
 An *issue* is a finding that a lead has recorded. A call *fits* one if it has its complaint and all its values. It's *clear* of one if, for one of the issue's traits, it has a known value other than the issue's.
 
 ## Open questions
-- **Should an agent's download have other people's notes?** It doesn't. The ticket gives the button to everyone, and each call its whole note, but a note is only for its author and the leads. So an agent's file has just their own notes, and a lead has to download the one that has them all.
-- **Should a formula be marked in the middle of a cell too?** It isn't, since the ticket says that nothing else is altered, and the marks would land in a note's list of "- " points. But a spreadsheet that's set to split at semicolons, as in much of Europe, may start a cell after a note's semicolon or line break, and run what follows.
+There are none.
 
 ## Rules that always hold
 Who may see and do what:
@@ -57,7 +56,7 @@ What's shown:
 - A period counts back from now, in days of 24 hours.
 - A call fits a known pattern if it matches a finding that has strong evidence over all time. Half of a strong pair doesn't count.
 - A call that fits open issues shows their names and advice, oldest first, in place of a known pattern, both when it's logged and on its own screen. A call that's set aside but fits no open issue can still fit a pattern of the other calls.
-- What's entered for a call stays in that browser until it's saved or discarded, or the agent signs out. That includes its note.
+- What's entered for a call stays in that browser until it's saved or discarded, or the agent signs out. That includes its note. It's also erased if the page is reloaded after their session has ended, but signing in again without a reload keeps it.
 - On a call's form, each trait always has exactly one answer marked, the one that would be saved.
 - A trait that's added while an agent is filling in a call appears on their next one.
 - A warning about made-up calls counts just those in the figures beside it. A period that has none has no warning, and no button to remove them.
@@ -67,8 +66,8 @@ What's shown:
 - The switch is in the address. It's kept across complaints, periods and the links between Findings and Compare, including those in the bar at the top.
 - "See the N calls" opens just those N, and that table says how many more match but are set aside. Otherwise Calls lists everything.
 - "Download" saves calls.csv, and is disabled if no call matches. It has the calls that match when it's pressed, from every page.
-- The file's columns are Call, Logged (UTC), Agent, Complaint, each trait that isn't retired, and Note, even if the table hides some. Names are today's, and a time drops its seconds. An unknown trait's cell is empty, and so is that of a note that the person may not read.
-- A cell or a heading gets a ' in front if it starts with =, +, - or @, in either width, or with a tab or a line break, unless it's a plain number such as -5. Nothing else is altered.
+- The file's columns are Call, Logged (UTC), Agent, Complaint, each trait that isn't retired, and Note, even if the table hides some. Names are today's, and a time drops its seconds. An unknown trait's cell is empty, and so is that of a note that the person may not read, so an agent's file has only their own notes.
+- A cell or a heading gets a ' in front if it starts with =, +, - or @, in either width, or with a tab or a line break, unless it's a plain number such as -5. Nothing else is altered, so a formula in the middle of a cell isn't marked.
 - With the switch off, "Nothing sets these calls apart yet" also names the complaint's open issues that aren't paused, oldest first, whatever the period. Each links to Known issues. A panel that has a headline names none.
 - Known issues lists open issues and then fixed ones, each with the last to be recorded first. A paused issue keeps its place, its bars and its chart.
 - An issue's own figures are over all time, and ignore other issues, so two issues may both count a call as set aside.

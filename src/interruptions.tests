@@ -1,7 +1,7 @@
 // Whatever interrupts an agent, the call that they then save has all that they had entered.
 import test_tabs { BrowserTab, css }
-import server/scenarios { TestClient }
-import ./account { joined, sign_in_by_form }
+import server/scenarios { TestClient, wait }
+import ./account { joined, sign_in_by_form, signed_in }
 import ./call_log
 import ./desk { add_lists, details, log }
 import ./main { play }
@@ -89,6 +89,20 @@ test "an unsent note is erased when its author signs out" {
     sign_in_by_form(tab, "ann", "a-password")
     tab.click("Log a call")
     expect tab.value("Note") == "" and not tab.screen().contains("Okafor")
+  })
+}
+
+test "once a session has ended, a reload erases its half-entered call, but a sign-in keeps it" {
+  is_reloaded = each(false, true)
+  play(() => {
+    (_, ann) = (add_lists(), joined("ann"))
+    tab = ann.open_tab("/log")
+    tab.type("Note", "Mrs. Okafor")
+    signed_in("ann").send(Server.account.change_password("a-password", "another-password"))
+    wait(1m)
+    if is_reloaded { tab.reload() }
+    sign_in_by_form(tab, "ann", "another-password")
+    expect tab.value("Note") == if is_reloaded { "" } else { "Mrs. Okafor" }
   })
 }
 
