@@ -68,11 +68,11 @@ Of the findings, Compare's grid and a call's known pattern (src/findings_spec.st
 Each rating is worked out from its own finding's counts, but the statistics are only tested.
 
 Of the shares on the page (site/src/shares.stet):
-- Each is rounded to the nearest, and a half up. A comparison gets the fewest decimals, up to four, that show a difference between unequal shares, and between each and zero.
+- Each is rounded to the nearest, and a half up. Unequal shares are only rounded to the same figure if four decimals can't tell them apart.
 - A share above zero is never rounded to zero, unless its side has over two million calls, and always fills some of its track.
 - Tracks end at 2% only if every bar on them is under that.
 
-How the figures are written out, that low bars do get such a track, and that each screen uses all this are only tested.
+That no more decimals are used than are needed, how the figures are written out, that low bars do get such a track, and that each screen uses all this are only tested.
 
 Of known issues (src/setting_aside.stet, src/issues.stet and src/tracking.stet):
 - While an issue is open and isn't paused, no call that could be from a home with its values counts in the findings, however little the agent learned, unless "Include known issues" is on.
@@ -103,7 +103,7 @@ Of notes (src/privacy.stet):
 - That a download reads back as CSV with the right cells, in the order of the table's pages, and that the button saves it. No test opens it in a real spreadsheet.
 - That a list's names are unique, and that the sample only loads while the lists are empty.
 - That no reply gives away an email address, that visitors are refused, and all about accounts.
-- That a lead's invitations go when they're disabled or demoted. src/invitations.tests compares drawn histories with a model, and every save checks that no invitation is left whose recorded sender isn't an enabled lead.
+- That a lead's invitations go when they're disabled or demoted. src/invitations.tests compares drawn histories with a model, and every save checks that no invitation is left whose recorded sender isn't an enabled lead. That adds about a millisecond to a save for each thousand unaccepted invitations.
 - The rest of the page, including the switch and its links, stale screens, lost replies, restarts, that an interrupted call is kept, and that a form marks just the answers that it would save.
 
 The findings are worked out afresh each time. With 20,000 calls and ten traits that took 0.2 seconds (test/busy_desk.py). The time grows with the calls, and with the square of the number of traits. A request may hold 256 MB, which with ten traits is enough for a period of about 300,000 calls. Past that, a search and then the findings are refused, and only a shorter period works, as in /?period=quarter. Issues add nothing to what's held for each call. At 320,000 calls, 90 issues added half a second to a grid or a report, and their own screen took 1.6 seconds.

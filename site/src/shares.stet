@@ -18,10 +18,16 @@ pub data Shares { inside: Int, outside: Int, decimals: Decimals }
 
 // Uses the fewest decimals that hide no difference, either between the sides or from zero.
 pub fn of(contrast: Contrast) -> Shares {
-  claim result == rounded(contrast, result.decimals)
+  claim is_nearest(result.inside, 100 * steps_per_point(result.decimals), contrast.inside)
+  claim is_nearest(result.outside, 100 * steps_per_point(result.decimals), contrast.outside)
   claim result.decimals == most_decimals or result.is_true_to(contrast)
   claim every fewer: Decimals {
     if fewer < result.decimals { not rounded(contrast, fewer).is_true_to(contrast) }
+  }
+
+  // Unequal shares only read alike when all four decimals have been tried.
+  claim if result.inside == result.outside and result.decimals < 4 {
+    contrast.inside.hits * contrast.outside.calls == contrast.outside.hits * contrast.inside.calls
   }
 
   // Four decimals are enough for one call on any desk that the server can hold.
@@ -54,11 +60,14 @@ fn rounded(contrast: Contrast, decimals: Decimals) -> Shares {
   }
 }
 
-// Rounds to the nearest whole number, and a half up.
+// Whether `part` of `whole` is the nearest to the share, with a half rounded up.
+spec fn is_nearest(part: Int, whole: Int, tally: Tally) -> Bool {
+  if tally.calls <= 0 or tally.hits < 0 { return true }
+  -tally.calls < 2 * (part * tally.calls - whole * tally.hits) <= tally.calls
+}
+
 fn out_of(whole: Size, tally: Tally) -> Int {
-  claim if tally.calls > 0 and tally.hits >= 0 {
-    -tally.calls < 2 * (result * tally.calls - whole * tally.hits) <= tally.calls
-  }
+  claim is_nearest(result, whole, tally)
 
   if tally.calls <= 0 { 0 } else { (tally.hits * whole * 2 + tally.calls) / (tally.calls * 2) }
 }
