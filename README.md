@@ -43,7 +43,7 @@ Of every change that the server can make (src/state.stet):
 - An issue keeps its complaint and its values, and no two issues have the same ones.
 - Only a lead can set someone else's name.
 - No person is given a name that matches another's or "Sample", no issue one that matches another issue's, and no value one that matches "Unknown". Which names match is only tested, and two can still look the same (Names, above).
-- No person, entry or issue is given a name with one of the refused characters. Which characters those are is only tested.
+- No person, entry or issue is given a name that the test for refused characters rejects. Which characters it finds is only tested, and it allows a line break or a tab at either end.
 
 Those rules are also checked on every save. Data from another build, as in a backup, gets fewer checks when the server starts: that the answers of calls and issues are on their lists, that each note belongs to its call's author, and that no call's number can be given out again.
 
